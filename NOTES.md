@@ -1,0 +1,15 @@
+# Notes
+
+## Open questions about the spec
+- **A majority of what?** We count every reference that the clock has, and not just those that answered. Otherwise one liar would be a majority whenever the others fell silent. So two answers out of five never steer the clock, even if they agree.
+- **Where in the span is the right time?** The spec doesn't say. Liars can stretch one end of a span, and so move its middle. We leave the driver's estimate of the time alone while it's inside the span. Otherwise we move it toward the middle, but only so far that it can't end up further from the true time. So the clock is as accurate as its references claim to be, and may be no better.
+- **A limit against what?** The driver can't know the true rate of time, so the limit on correction is measured against the oscillator.
+
+## Rules that must always hold
+1. The clock never goes backwards.
+2. The clock never runs faster or slower than its oscillator by more than the limit that I set.
+3. Whenever most of my references are honest, the accepted span contains the true time, and no honest reference is rejected.
+4. The accepted span is the smallest that encloses every moment that a majority supports, and the references that miss it are rejected.
+5. A minority can't steer my clock. With no majority, it coasts.
+6. The hands get exactly the pulses that the reported time calls for, with none lost or doubled.
+7. Memory stays fixed, however long the clock runs.

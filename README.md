@@ -1,0 +1,2 @@
+# townclock
+A driver for a town-hall clock, as a Stet package. SPEC.md says what it's for.
