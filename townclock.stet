@@ -3,7 +3,10 @@
 pub module
 
 import ./src/marzullo
+import ./src/steering
 
 pub type Span = marzullo.Span
 pub type Verdict = marzullo.Verdict
 pub type Agreement<n> = marzullo.Agreement<n>
+pub type Ppm = steering.Ppm
+pub type TickError = steering.TickError

@@ -1,0 +1,78 @@
+// Turns an oscillator's ticks into a time that never jumps. It keeps two times: an estimate of the
+// true time, which a poll may move at once, and the reported time, which chases the estimate at a
+// limited rate.
+
+import ./marzullo { Span }
+
+// A rate, in parts per million. Even at the largest, a clock that's slowed only stands still.
+pub type Ppm = Int where 0 <= it <= 1_000_000
+
+// Times are kept in femtoseconds since 1970. A microsecond at a rate in parts per billion is a
+// whole number of those, so nothing is lost to rounding, however short the ticks are.
+const femtos_per_micro = 1_000_000_000
+const last_femto: i128 = i128(1 << 59) * femtos_per_micro  // This is the last Moment.
+
+type Femtos = i128 where -last_femto <= it <= last_femto
+
+pub type TickError = negative | end_of_time
+
+TickError is Shown {
+  fn text(self) -> Text {
+    match self {
+      :negative => "the oscillator can't count a negative time"
+      :end_of_time => "the clock would run past the last time that a Moment can hold"
+    }
+  }
+}
+
+pub type SteeredClock { slew_limit: Ppm, reported: Femtos, estimate: Femtos }
+
+pub fn SteeredClock.new(start: Moment, slew_limit: Ppm) -> SteeredClock {
+  SteeredClock { slew_limit, reported: to_femtos(start), estimate: to_femtos(start) }
+}
+
+pub fn SteeredClock.now(self) -> Moment { to_moment(@reported) }
+
+// Returns how far the reported time is behind the estimate, which is negative if it's ahead.
+pub fn SteeredClock.lag(self) -> Duration { to_moment(@estimate) - @now() }
+
+// Runs the clock on by the time that the oscillator has counted.
+pub fn SteeredClock.advance(edit self, elapsed: Duration) fails TickError {
+  if elapsed < 0s { fail :negative }
+
+  micros = i128(elapsed.micros())
+  uncorrected = @reported + micros * femtos_per_micro
+  allowance = micros * (@slew_limit * 1000)
+  estimate = @estimate + micros * femtos_per_micro
+  reported = estimate.clamp(uncorrected - allowance, uncorrected + allowance)
+  if reported > last_femto { fail :end_of_time }
+
+  @reported = reported
+
+  // A lying majority can put the estimate at the end of time, and that mustn't stop the clock.
+  @estimate = min(estimate, last_femto)
+}
+
+// Takes in a span that holds the true time. The reported time only responds in later ticks.
+pub fn SteeredClock.steer(edit self, span: Span) {
+  require span.earliest <= span.latest
+
+  @estimate = corrected(@estimate, to_femtos(span.earliest), to_femtos(span.latest))
+}
+
+// Moves an estimate that's outside a span toward the span's middle. The true time may be at the
+// near edge, so it goes no further inside than it was outside. That way it never gets worse.
+fn corrected(estimate: Femtos, earliest: Femtos, latest: Femtos) -> Femtos {
+  require earliest <= latest
+
+  half_width = (latest - earliest) / 2
+  if estimate < earliest { return earliest + min(earliest - estimate, half_width) }
+  if estimate > latest { return latest - min(estimate - latest, half_width) }
+  estimate
+}
+
+fn to_femtos(moment: Moment) -> Femtos { i128(moment.micros()) * femtos_per_micro }
+
+fn to_moment(femtos: Femtos) -> Moment {
+  Moment.epoch() + Int(femtos.floor_div(femtos_per_micro)) * 1us
+}
