@@ -2,11 +2,12 @@
 
 pub module
 
+import ./src/drift
 import ./src/marzullo
 import ./src/steering
 
 pub type Span = marzullo.Span
 pub type Verdict = marzullo.Verdict
 pub type Agreement<n> = marzullo.Agreement<n>
-pub type Ppm = steering.Ppm
+pub type Ppm = drift.Ppm
 pub type TickError = steering.TickError

@@ -2,10 +2,8 @@
 // true time, which a poll may move at once, and the reported time, which chases the estimate at a
 // limited rate.
 
+import ./drift { Drift, Ppm }
 import ./marzullo { Span }
-
-// A rate, in parts per million. Even at the largest, a clock that's slowed only stands still.
-pub type Ppm = Int where 0 <= it <= 1_000_000
 
 // Times are kept in femtoseconds since 1970. A microsecond at a rate in parts per billion is a
 // whole number of those, so nothing is lost to rounding, however short the ticks are.
@@ -25,16 +23,19 @@ TickError is Shown {
   }
 }
 
-pub type SteeredClock { slew_limit: Ppm, reported: Femtos, estimate: Femtos }
+pub type SteeredClock { slew_limit: Ppm, drift: Drift, reported: Femtos, estimate: Femtos }
 
-pub fn SteeredClock.new(start: Moment, slew_limit: Ppm) -> SteeredClock {
-  SteeredClock { slew_limit, reported: to_femtos(start), estimate: to_femtos(start) }
+pub fn SteeredClock.new(start: Moment, slew_limit: Ppm, drift_limit: Ppm) -> SteeredClock {
+  femtos = to_femtos(start)
+  SteeredClock { slew_limit, drift: Drift.new(drift_limit), reported: femtos, estimate: femtos }
 }
 
 pub fn SteeredClock.now(self) -> Moment { to_moment(@reported) }
 
 // Returns how far the reported time is behind the estimate, which is negative if it's ahead.
 pub fn SteeredClock.lag(self) -> Duration { to_moment(@estimate) - @now() }
+
+pub fn SteeredClock.trim_ppb(self) -> Int { @drift.trim_ppb() }
 
 // Runs the clock on by the time that the oscillator has counted.
 pub fn SteeredClock.advance(edit self, elapsed: Duration) fails TickError {
@@ -43,11 +44,12 @@ pub fn SteeredClock.advance(edit self, elapsed: Duration) fails TickError {
   micros = i128(elapsed.micros())
   uncorrected = @reported + micros * femtos_per_micro
   allowance = micros * (@slew_limit * 1000)
-  estimate = @estimate + micros * femtos_per_micro
+  estimate = @estimate + micros * (femtos_per_micro + @trim_ppb())
   reported = estimate.clamp(uncorrected - allowance, uncorrected + allowance)
   if reported > last_femto { fail :end_of_time }
 
   @reported = reported
+  @drift.advance(elapsed)
 
   // A lying majority can put the estimate at the end of time, and that mustn't stop the clock.
   @estimate = min(estimate, last_femto)
@@ -57,7 +59,9 @@ pub fn SteeredClock.advance(edit self, elapsed: Duration) fails TickError {
 pub fn SteeredClock.steer(edit self, span: Span) {
   require span.earliest <= span.latest
 
-  @estimate = corrected(@estimate, to_femtos(span.earliest), to_femtos(span.latest))
+  estimate = corrected(@estimate, to_femtos(span.earliest), to_femtos(span.latest))
+  @drift.learn(estimate - @estimate)
+  @estimate = estimate
 }
 
 // Moves an estimate that's outside a span toward the span's middle. The true time may be at the

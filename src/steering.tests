@@ -2,7 +2,7 @@ const noon = Moment.from_seconds(1_800_014_400)
 const last_moment = Moment.epoch() + Duration.from_seconds(Int.max_value())
 
 fn clock_at(start: Moment, slew_limit: Ppm = 1000) -> SteeredClock {
-  SteeredClock.new(start, slew_limit)
+  SteeredClock.new(start, slew_limit, 200)
 }
 
 test "a slow clock runs fast at the limit, and stops correcting when it has caught up" {
@@ -64,6 +64,52 @@ test "a span at the end of time doesn't stop the clock" {
   clock.steer(Span.around(last_moment, 0s))
   clock.advance(1s)
   expect clock.now() == noon + 1001ms
+}
+
+// Runs a clock for `length` on an oscillator that's `ppm` fast, with a poll after each tick.
+fn follow(
+  edit clock: SteeredClock,
+  edit truth: Moment,
+  ppm: Int,
+  tick: Duration,
+  length: Duration,
+) {
+  for _ in 0..length / tick {
+    truth += tick
+    clock.advance(tick + tick * ppm / 1_000_000)
+    clock.steer(Span.around(truth, 1ms))
+  }
+}
+
+test "after half a day of polls, a day of coasting is within 10 ms" {
+  ppm = each(-190, -3, 0, 50, 190)
+  var clock = clock_at(noon + each(0s, -5s, 5s)), truth = noon
+  follow(edit clock, edit truth, ppm, each(1s, 1m), 12h)
+  clock.advance(24h + 24h * ppm / 1_000_000)
+  expect (clock.now() - (truth + 24h)).abs() < 10ms
+}
+
+test "a clock that was set wrong isn't taken for a drifting one" {
+  var clock = clock_at(noon - 5m), truth = noon
+  follow(edit clock, edit truth, 0, 1m, 1h)
+  expect clock.trim_ppb() == 0
+}
+
+test "the trim stays within the oscillator's limit" {
+  var clock = clock_at(noon), truth = noon
+  follow(edit clock, edit truth, 500, 1m, 12h)
+  expect clock.trim_ppb() == -200_000
+}
+
+test "one long tick ends where many short ones do" (offset: i32, ticks: List<u32>) {
+  var whole = clock_at(noon), truth = noon
+  follow(edit whole, edit truth, 70, 1m, 10m)
+  whole.steer(Span.around(truth + offset * 1us, 0s))
+
+  var pieces = copy whole
+  for tick in ticks { pieces.advance(Int(tick) * 1us) }
+  whole.advance(ticks.sum(tick => Int(tick)) * 1us)
+  expect whole == pieces
 }
 
 type Step = tick(micros: u32) | steer(offset: i32, error: u16) | steer_to(Moment)

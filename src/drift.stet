@@ -1,0 +1,48 @@
+// Learns how fast or slow the oscillator runs, from the corrections that the clock needs, so that
+// it can coast well.
+
+// A rate, in parts per million. Even at the largest, a clock that's slowed only stands still.
+pub type Ppm = Int where 0 <= it <= 1_000_000
+
+// A correction is spread over this long, so that one noisy poll can't upset the rate.
+const settling_time = 1h
+
+// The trim is kept in parts per 10^15, since frequent polls each teach less than a part per
+// billion.
+const trim_per_ppb = 1_000_000
+const trim_per_ppm = 1000 * trim_per_ppb
+
+pub type Drift { limit: Ppm, trim: Int = 0, since_correction: Duration = 0s }
+  where -limit * trim_per_ppm <= trim <= limit * trim_per_ppm and since_correction >= 0s
+
+// `limit` is the most that the oscillator may be off by.
+pub fn Drift.new(limit: Ppm) -> Drift { Drift { limit } }
+
+// Returns what has to be added to the oscillator's rate, in parts per billion.
+pub fn Drift.trim_ppb(self) -> Int {
+  claim -1_000_000_000 <= result <= 1_000_000_000
+
+  @trim / trim_per_ppb
+}
+
+pub fn Drift.advance(edit self, elapsed: Duration) {
+  require elapsed >= 0s
+
+  @since_correction += elapsed
+}
+
+// Learns from a poll that moved the estimate of the time by `femtos` femtoseconds.
+pub fn Drift.learn(edit self, femtos: i128) {
+  if femtos == 0 { return }
+
+  // The oscillator and the trim may each be off by the limit, and a correction may be twice the
+  // error that was seen. One that's larger means that the clock was set wrong, or was lied to.
+  most = i128(@since_correction.micros()) * (4 * @limit * 1000)
+  if -most <= femtos <= most {
+    change = femtos * trim_per_ppb / (@since_correction + settling_time).micros()
+    bound = @limit * trim_per_ppm
+    @trim = Int((@trim + change).clamp(-bound, bound))
+  }
+
+  @since_correction = 0s
+}
