@@ -1,0 +1,20 @@
+// The motor that turns the hands. A program provides this port, for real hands or simulated ones.
+
+pub module
+
+// How far one pulse moves the hands.
+pub type Step = Duration where it > 0s
+
+// Steps are counted from 1970. A positive pulse moves the hands to an even step, and a negative one
+// to an odd step.
+pub type Polarity = positive | negative
+
+// A pulse is unconfirmed if the hands may not have moved, as when the motor is busy or jammed, or
+// its answer was lost.
+pub type Outcome = confirmed | unconfirmed
+
+// As in a real tower clock, the motor has to ignore a pulse of the same polarity as the last one
+// that moved it. That's what makes it safe to repeat an unconfirmed pulse.
+pub port Motor {
+  pulse(polarity: Polarity) -> Outcome
+}

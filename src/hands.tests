@@ -1,0 +1,50 @@
+import ./simulated/dial { Dial }
+
+const noon = Moment.from_seconds(1_800_014_400)
+
+test "a pulse is sent as each step begins, and only once" with Motor = Dial.new(noon, 1m) {
+  var hands = Hands.new(noon + 59s, 1m)
+  hands.catch_up(noon + 1m - 1us)
+  expect Motor.pulse never called
+
+  hands.catch_up(noon + 1m)
+  hands.catch_up(noon + 1m)
+  expect Motor.pulse.calls.size == 1 and Motor.shows == noon + 1m
+
+  hands.catch_up(noon + 3m)
+  expect Motor.pulse.calls.map(call => call.args.polarity) == [:negative, :positive, :negative]
+}
+
+test "an unconfirmed pulse is repeated with the same polarity" with Motor = Dial.new(noon, 1m) {
+  var hands = Hands.new(noon, 1m)
+  Motor.pulse.answer_next(:unconfirmed)
+  hands.catch_up(noon + 2m)
+  expect hands.owed(noon + 2m) == 2 and Motor.shows == noon
+
+  hands.catch_up(noon + 2m)
+  expect hands.owed(noon + 2m) == 0 and Motor.shows == noon + 2m
+  expect Motor.pulse.calls.map(call => call.args.polarity) == [:negative, :negative, :positive]
+}
+
+test "the simulated motor ignores a repeated polarity" with Motor = Dial.new(noon, 1m) {
+  _ = Motor.pulse(:positive)
+  expect Motor.shows == noon
+  _ = Motor.pulse(:negative)
+  _ = Motor.pulse(:negative)
+  expect Motor.shows == noon + 1m
+}
+
+test "a bad motor loses and doubles nothing" (start_second: i16, ticks: List<u16>, seed: u32) {
+  start = Moment.from_seconds(start_second)  // This is on either side of 1970.
+  var hands = Hands.new(start, 7s), dial = Dial.new(start, 7s, seed), now = start
+  dial.fault_chance = 0.4
+  for tick in ticks {
+    now += tick * 1ms
+    with Motor = edit dial { hands.catch_up(now) }
+    expect dial.shows <= now
+  }
+
+  dial.fault_chance = 0.0
+  with Motor = edit dial { hands.catch_up(now) }
+  expect dial.shows == now.round_down(7s) and hands.owed(now) == 0
+}

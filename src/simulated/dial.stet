@@ -1,0 +1,37 @@
+// Simulated hands, and the motor behind them.
+
+import random
+import ../../motor { Motor, Outcome, Polarity, Step }
+
+pub type Dial {
+  pub readonly shows: Moment,
+  pub readonly steps_taken: Int = 0,
+
+  // The chance that a pulse is unconfirmed. About half of those move the hands even so.
+  pub fault_chance: F64 = 0.0,
+  step: Step,
+  last_polarity: Polarity,
+  rng: random.Rng,
+}
+
+// Returns hands that were set to `start`, rounded down to a whole step.
+pub fn Dial.new(start: Moment, step: Step, seed: Int = 0) -> Dial {
+  shows = start.round_down(step)
+  is_even = (shows - Moment.epoch()) / step % 2 == 0
+  last_polarity: Polarity = if is_even { :positive } else { :negative }
+  Dial { shows, step, last_polarity, rng: random.new(seed) }
+}
+
+pub Dial is Motor {
+  fn pulse(edit self, polarity: Polarity) -> Outcome {
+    is_faulty = @rng.chance(@fault_chance)
+    is_lost = is_faulty and @rng.chance(0.5)
+    if polarity != @last_polarity and not is_lost {
+      @last_polarity = polarity
+      @shows += @step
+      @steps_taken += 1
+    }
+
+    if is_faulty { :unconfirmed } else { :confirmed }
+  }
+}
