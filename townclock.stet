@@ -1,13 +1,71 @@
-// A driver for a town-hall clock.
+// A driver for a town-hall clock. It finds the time that most of its references agree on, runs the
+// clock slightly fast or slow until it shows that time, and pulses the hands to match.
+//
+// The caller owns the oscillator and the references, and provides the port in motor.stet.
 
 pub module
 
+import ./motor { Step }
 import ./src/drift
+import ./src/hands { Hands }
 import ./src/marzullo
-import ./src/steering
+import ./src/steering { SteeredClock }
 
 pub type Span = marzullo.Span
 pub type Verdict = marzullo.Verdict
 pub type Agreement<n> = marzullo.Agreement<n>
 pub type Ppm = drift.Ppm
 pub type TickError = steering.TickError
+
+pub data Settings {
+  // The most that the reported time may run faster or slower than the oscillator, counting both
+  // the correction for drift and the closing of an error. The default is 3.6 seconds an hour. To
+  // keep time at all, it has to be more than the oscillator's drift.
+  slew_limit: Ppm = 1000,
+
+  // The most that the oscillator is expected to drift. The driver learns no more than this.
+  drift_limit: Ppm = 200,
+
+  // How far one pulse moves the hands.
+  step: Step = 1m,
+}
+
+// The driver of a clock that has n references. It holds no memory but its own few fields.
+pub type Driver<n> { clock: SteeredClock, hands: Hands }
+
+// Starts a clock at the time that its hands show. The reported time never jumps from there, so it
+// should be roughly right.
+pub fn Driver.new<n>(start: Moment, settings: Settings = Settings {}) -> Driver<n> {
+  Driver {
+    clock: SteeredClock.new(start, settings.slew_limit, settings.drift_limit),
+    hands: Hands.new(start, settings.step),
+  }
+}
+
+// Runs the clock on by what the oscillator has counted since the last tick, and sends the motor
+// the pulses that are then due. If it fails, nothing has changed.
+pub fn Driver.tick<n>(edit self, elapsed: Duration) fails TickError uses motor.Motor {
+  @clock.advance(elapsed)
+  @hands.catch_up(@clock.now())
+}
+
+// Steers by what the references say that the time was at the latest tick. Pass none for one that
+// didn't answer. If there's no majority, the clock coasts: it keeps the rate that it has learned,
+// and finishes closing any error that it already knew of.
+pub fn Driver.poll<n>(edit self, reports: [Span?; n]) -> Agreement<n> {
+  agreement = marzullo.agree(reports)
+  if agreement.span is some(span) { @clock.steer(span) }
+  agreement
+}
+
+// Returns the reported time.
+pub fn Driver.now<n>(self) -> Moment { @clock.now() }
+
+// Returns the error that's still to be closed. It's positive if the clock is slow.
+pub fn Driver.lag<n>(self) -> Duration { @clock.lag() }
+
+// Returns what's added to the oscillator's rate to cancel its drift, in parts per billion.
+pub fn Driver.trim_ppb<n>(self) -> Int { @clock.trim_ppb() }
+
+// Returns how many pulses are due but unconfirmed. It's 0 unless the motor is in trouble.
+pub fn Driver.pulses_owed<n>(self) -> Int { @hands.owed(@now()) }

@@ -1,0 +1,74 @@
+import ./motor { Motor }
+import ./src/simulated/dial { Dial }
+
+const noon = Moment.from_seconds(1_800_014_400)
+
+with Motor = Dial.new(noon, 1m)
+
+fn says(time: Moment) -> Span? { Span.around(time, 10ms) }
+
+test "the clock follows the majority, and the hands follow the clock" {
+  var driver = Driver<3>.new(noon)
+  agreement = driver.poll([says(noon + 2s), says(noon - 1h), says(noon + 2s)])
+  expect agreement.verdicts == [Verdict.accepted, :rejected, :accepted]
+  expect driver.now() == noon and driver.lag() == 2s
+
+  // The oscillator hasn't counted a minute yet, but the reported time has.
+  driver.tick(59.95s)
+  expect driver.now() == noon + 60_009_950us and Motor.shows == noon + 1m
+
+  driver.tick(1h)
+  expect driver.now() == noon + 1h + 61.95s and Motor.steps_taken == 61
+  expect driver.lag() == 0s and driver.pulses_owed() == 0
+}
+
+test "with no majority, the clock carries on as if it hadn't polled" {
+  var driver = Driver<3>.new(noon)
+  driver.tick(1m)
+  _ = driver.poll([says(noon + 60.02s), says(noon + 60.02s), none])
+  expect driver.trim_ppb() > 0 and driver.lag() > 0s
+
+  before = copy driver
+  expect driver.poll([says(noon + 1h), says(noon - 1h), none]).span is none
+  expect driver.poll([none, none, none]).span is none
+  expect driver == before
+}
+
+test "a liar who stretches the span can't pull a right clock toward its middle" {
+  var driver = Driver<3>.new(noon)
+  agreement = driver.poll([says(noon), Span.around(noon, 1h), says(noon + 59m)])
+  expect agreement.span == Span { earliest: noon - 10ms, latest: noon + 59m + 10ms }
+  expect driver.lag() == 0s
+}
+
+test "a jammed motor doesn't hold up the time, and the hands catch up afterward" {
+  var driver = Driver<1>.new(noon)
+  Motor.pulse.answer_next(:unconfirmed)
+  driver.tick(10m)
+  expect driver.now() == noon + 10m and driver.pulses_owed() == 10
+
+  driver.tick(0s)
+  expect Motor.shows == noon + 10m and driver.pulses_owed() == 0
+}
+
+test "the settings choose the limits and the step" with Motor = Dial.new(noon, 1s) {
+  var driver = Driver<1>.new(noon, Settings { slew_limit: 100_000, drift_limit: 0, step: 1s })
+  driver.tick(1m)
+  _ = driver.poll([says(noon + 60.02s)])
+  expect driver.trim_ppb() == 0
+
+  _ = driver.poll([says(noon + 1h)])
+  driver.tick(100s)
+  expect driver.now() == noon + 170s and Motor.steps_taken == 170
+}
+
+test "a refused tick sends nothing" {
+  var driver = Driver<1>.new(noon)
+  expect driver.tick(-1s) fails :negative
+  expect driver.now() == noon and Motor.pulse never called
+}
+
+test "a clock with no references coasts" {
+  var driver = Driver<0>.new(noon)
+  expect driver.poll([]).span is none
+}
