@@ -1,5 +1,5 @@
 import ./motor { Motor }
-import ./src/simulated/dial { Dial }
+import ./dial { Dial }
 
 const noon = Moment.from_seconds(1_800_014_400)
 

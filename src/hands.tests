@@ -1,4 +1,4 @@
-import ./simulated/dial { Dial }
+import ../dial { Dial }
 
 const noon = Moment.from_seconds(1_800_014_400)
 

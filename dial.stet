@@ -1,7 +1,9 @@
 // Simulated hands, and the motor behind them.
 
+pub module
+
 import random
-import ../../motor { Motor, Outcome, Polarity, Step }
+import ./motor { Motor, Outcome, Polarity, Step }
 
 pub type Dial {
   pub readonly shows: Moment,
