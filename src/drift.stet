@@ -7,6 +7,10 @@ pub type Ppm = Int where 0 <= it <= 1_000_000
 // A correction is spread over this long, so that one noisy poll can't upset the rate.
 const settling_time = 1h
 
+// It takes this many corrections to move the trim from 0 to its limit. After a long coast, a lie of
+// seconds looks like drift, and one false majority mustn't spoil the next coast too.
+const corrections_to_limit = 40
+
 // The trim is kept in parts per 10^15, since frequent polls each teach less than a part per
 // billion.
 const trim_per_ppb = 1_000_000
@@ -41,7 +45,8 @@ pub fn Drift.learn(edit self, femtos: i128) {
   if -most <= femtos <= most {
     change = femtos * trim_per_ppb / (@since_correction + settling_time).micros()
     bound = @limit * trim_per_ppm
-    @trim = Int((@trim + change).clamp(-bound, bound))
+    largest_change = bound / corrections_to_limit
+    @trim = (@trim + Int(change.clamp(-largest_change, largest_change))).clamp(-bound, bound)
   }
 
   @since_correction = 0s

@@ -95,6 +95,13 @@ test "a clock that was set wrong isn't taken for a drifting one" {
   expect clock.trim_ppb() == 0
 }
 
+test "one lie after a long coast barely changes the rate" {
+  var clock = clock_at(noon)
+  clock.advance(7h)
+  clock.steer(Span.around(noon + 7h + 2s, 10ms))
+  expect clock.trim_ppb() == 5000
+}
+
 test "the trim stays within the oscillator's limit" {
   var clock = clock_at(noon), truth = noon
   follow(edit clock, edit truth, 500, 1m, 12h)
