@@ -8,7 +8,7 @@ pub module
 import ./motor { Step }
 import ./src/drift
 import ./src/hands { Hands }
-import ./src/marzullo
+import ./src/marzullo { encloses_majority, has_majority, is_fair, supports }
 import ./src/steering { SteeredClock }
 
 pub type Span = marzullo.Span
@@ -53,6 +53,22 @@ pub fn Driver.tick<n>(edit self, elapsed: Duration) fails TickError uses motor.M
 // didn't answer. If there's no majority, the clock coasts: it keeps the rate that it has learned,
 // and finishes closing any error that it already knew of.
 pub fn Driver.poll<n>(edit self, reports: [Span?; n]) -> Agreement<n> {
+  claim encloses_majority(result.span, reports)
+  claim every i in 0..n { is_fair(result.verdicts[i], reports[i], result.span) }
+
+  // Whatever the true time is, if most references are honest then the span has it, and none of
+  // them is turned away.
+  claim every truth: Moment {
+    if has_majority(reports, truth) {
+      supports(result.span, truth) and every i in 0..n {
+        if supports(reports[i], truth) { result.verdicts[i] is :accepted }
+      }
+    }
+  }
+
+  // A minority changes nothing.
+  claim if every moment: Moment { not has_majority(reports, moment) } { identical(self, old self) }
+
   agreement = marzullo.agree(reports)
   if agreement.span is some(span) { @clock.steer(span) }
   agreement

@@ -1,0 +1,26 @@
+// The terms and the lemma that the sweep's proof uses.
+
+part of marzullo
+
+spec fn is_rising(moments: [Moment]) -> Bool {
+  every i in 0..moments.size {
+    every j in i..moments.size { moments[i] <= moments[j] }
+  }
+}
+
+spec fn count_through(moments: [Moment], t: Moment) -> Int { moments.count(moment => moment <= t) }
+spec fn count_before(moments: [Moment], t: Moment) -> Int { moments.count(moment => moment < t) }
+
+// The number of spans that have started by t, and didn't end before it.
+spec fn open_at(starts: [Moment], ends: [Moment], t: Moment) -> Int {
+  count_through(starts, t) - count_before(ends, t)
+}
+
+// In a sorted list, the moments that are counted come first.
+proof fn counts_are_positions(moments: [Moment], t: Moment) {
+  require is_rising(moments)
+  claim every i in 0..moments.size { (moments[i] <= t) == (i < count_through(moments, t)) }
+  claim every i in 0..moments.size { (moments[i] < t) == (i < count_before(moments, t)) }
+
+  if moments.size > 0 { counts_are_positions(moments[..moments.size - 1], t) }
+}
