@@ -9,7 +9,7 @@ import ./motor { Step }
 import ./src/drift
 import ./src/hands { Hands }
 import ./src/marzullo { encloses_majority, has_majority, is_fair, supports }
-import ./src/steering { SteeredClock }
+import ./src/steering { SteeredClock, is_within_limit }
 
 pub type Span = marzullo.Span
 pub type Verdict = marzullo.Verdict
@@ -32,10 +32,13 @@ pub data Settings {
 
 // The driver of a clock that has n references. It holds no memory but its own few fields.
 pub type Driver<n> { clock: SteeredClock, hands: Hands }
+  claim every pub method { @now() >= (old self).now() }
 
 // Starts a clock at the time that its hands show. The reported time never jumps from there, so it
 // should be roughly right.
 pub fn Driver.new<n>(start: Moment, settings: Settings = Settings {}) -> Driver<n> {
+  claim result.now() == start and result.slew_limit() == settings.slew_limit
+
   Driver {
     clock: SteeredClock.new(start, settings.slew_limit, settings.drift_limit),
     hands: Hands.new(start, settings.step),
@@ -66,6 +69,16 @@ pub fn Driver.poll<n>(edit self, reports: [Span?; n]) -> Agreement<n> {
     }
   }
 
+  // Nor can the rest of them then push the estimate further from the true time.
+  claim every truth: Moment {
+    if has_majority(reports, truth) {
+      @clock.estimate_error(truth) <= (old @clock).estimate_error(truth)
+    }
+  }
+
+  // The reported time doesn't jump.
+  claim @exact_time() == (old self).exact_time() and @slew_limit() == (old self).slew_limit()
+
   // A minority changes nothing.
   claim if every moment: Moment { not has_majority(reports, moment) } { identical(self, old self) }
 
@@ -85,3 +98,7 @@ pub fn Driver.trim_ppb<n>(self) -> Int { @clock.trim_ppb() }
 
 // Returns how many pulses are due but unconfirmed. It's 0 unless the motor is in trouble.
 pub fn Driver.pulses_owed<n>(self) -> Int { @hands.owed(@now()) }
+
+// These are for claims. The exact time is in femtoseconds, and `now` rounds it down.
+pub spec fn Driver.exact_time<n>(self) -> Int { @clock.exact_time() }
+pub spec fn Driver.slew_limit<n>(self) -> Ppm { @clock.slew_limit }

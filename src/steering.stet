@@ -23,14 +23,38 @@ TickError is Shown {
   }
 }
 
-pub type SteeredClock { slew_limit: Ppm, drift: Drift, reported: Femtos, estimate: Femtos }
+pub type SteeredClock {
+  pub readonly slew_limit: Ppm,
+  drift: Drift,
+  reported: Femtos,
+  estimate: Femtos,
+}
 
 pub fn SteeredClock.new(start: Moment, slew_limit: Ppm, drift_limit: Ppm) -> SteeredClock {
+  claim result.now() == start and result.slew_limit == slew_limit
+
   femtos = to_femtos(start)
   SteeredClock { slew_limit, drift: Drift.new(drift_limit), reported: femtos, estimate: femtos }
 }
 
-pub fn SteeredClock.now(self) -> Moment { to_moment(@reported) }
+pub fn SteeredClock.now(self) -> Moment {
+  claim result.micros() * 1_000_000_000 <= @exact_time() < (result.micros() + 1) * 1_000_000_000
+
+  to_moment(@reported)
+}
+
+// The reported time in femtoseconds, before it's rounded down to a Moment.
+pub spec fn SteeredClock.exact_time(self) -> Int { @reported }
+
+// How far the estimate is from a moment, in femtoseconds.
+pub spec fn SteeredClock.estimate_error(self, truth: Moment) -> Int {
+  (@estimate - truth.micros() * 1_000_000_000).abs()
+}
+
+// Says that a clock which moved by `femtos` while its oscillator counted `micros` kept to a limit.
+pub spec fn is_within_limit(femtos: Int, micros: Int, limit: Ppm) -> Bool {
+  micros * (1_000_000 - limit) * 1000 <= femtos <= micros * (1_000_000 + limit) * 1000
+}
 
 // Returns how far the reported time is behind the estimate, which is negative if it's ahead.
 pub fn SteeredClock.lag(self) -> Duration { to_moment(@estimate) - @now() }
@@ -39,6 +63,17 @@ pub fn SteeredClock.trim_ppb(self) -> Int { @drift.trim_ppb() }
 
 // Runs the clock on by the time that the oscillator has counted.
 pub fn SteeredClock.advance(edit self, elapsed: Duration) fails TickError {
+  claim @now() >= (old self).now() and @slew_limit == old @slew_limit
+  claim if succeeds {
+    is_within_limit(@exact_time() - (old self).exact_time(), elapsed.micros(), @slew_limit)
+  } else {
+    identical(self, old self)
+  }
+
+  // A tick is only refused if it's negative, or could reach the end of time at double speed.
+  claim if elapsed < 0s { fails }
+  claim if elapsed >= 0s and (old self).now().micros() + 2 * elapsed.micros() < 1 << 59 { succeeds }
+
   if elapsed < 0s { fail :negative }
 
   micros = i128(elapsed.micros())
@@ -58,6 +93,16 @@ pub fn SteeredClock.advance(edit self, elapsed: Duration) fails TickError {
 // Takes in a span that holds the true time. The reported time only responds in later ticks.
 pub fn SteeredClock.steer(edit self, span: Span) {
   require span.earliest <= span.latest
+  claim @exact_time() == (old self).exact_time() and @slew_limit == old @slew_limit
+
+  // Wherever in the span the true time is, the estimate ends up no further from it than it was, and
+  // within the span's width of it.
+  claim every truth: Moment {
+    if span.earliest <= truth <= span.latest {
+      @estimate_error(truth) <= (old self).estimate_error(truth)
+        and @estimate_error(truth) <= (span.latest - span.earliest).micros() * 1_000_000_000
+    }
+  }
 
   estimate = corrected(@estimate, to_femtos(span.earliest), to_femtos(span.latest))
   @drift.learn(estimate - @estimate)
