@@ -5,7 +5,7 @@
 
 pub module
 
-import ./motor { Step }
+import ./motor { Motor }
 import ./src/drift
 import ./src/hands { Hands }
 import ./src/marzullo { encloses_majority, has_majority, is_fair, supports }
@@ -27,17 +27,19 @@ pub data Settings {
   drift_limit: Ppm = 200,
 
   // How far one pulse moves the hands.
-  step: Step = 1m,
+  step: motor.Step = 1m,
 }
 
 // The driver of a clock that has n references. It holds no memory but its own few fields.
 pub type Driver<n> { clock: SteeredClock, hands: Hands }
+  claim not @hands.is_ahead_of(@clock.now())
   claim every pub method { @now() >= (old self).now() }
 
 // Starts a clock at the time that its hands show. The reported time never jumps from there, so it
 // should be roughly right.
 pub fn Driver.new<n>(start: Moment, settings: Settings = Settings {}) -> Driver<n> {
   claim result.now() == start and result.slew_limit() == settings.slew_limit
+  claim result.hands.step == settings.step and not result.hands.is_behind(start)
 
   Driver {
     clock: SteeredClock.new(start, settings.slew_limit, settings.drift_limit),
@@ -78,6 +80,8 @@ pub fn Driver.poll<n>(edit self, reports: [Span?; n]) -> Agreement<n> {
 
   // The reported time doesn't jump.
   claim @exact_time() == (old self).exact_time() and @slew_limit() == (old self).slew_limit()
+
+  claim identical(@hands, old @hands) and Motor.pulse never called
 
   // A minority changes nothing.
   claim if every moment: Moment { not has_majority(reports, moment) } { identical(self, old self) }
