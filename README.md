@@ -1,2 +1,68 @@
 # townclock
-A driver for a town-hall clock, as a Stet package. SPEC.md says what it's for.
+A Stet package that drives a town-hall clock from a drifting oscillator and several time references, any of which may be confidently wrong. It finds the span of time that most of them support by Marzullo's algorithm, rejects those that miss it, runs the clock slightly fast or slow to close the error, and sends step pulses to the hands. With no majority it coasts, at the rate that it has learned for the oscillator.
+
+## Using it
+Add it to your project with `stet add PATH/TO/THIS/FOLDER town/townclock`.
+
+```stet
+import town/townclock { Driver, Span }
+import town/townclock/motor { Motor, Outcome, Polarity }
+
+type Coil {}
+
+Coil is Motor {
+  fn pulse(self, polarity: Polarity) -> Outcome {
+    Console.print("{polarity} pulse")
+    :confirmed
+  }
+}
+
+fn main() {
+  noon = Moment.from_seconds(1_800_014_400)
+  var driver = Driver<3>.new(noon)  // It has three references, and its hands show noon.
+
+  agreement = driver.poll([
+    Span.around(noon + 100ms, 10ms),
+    Span.around(noon + 105ms, 10ms),
+    Span.around(noon + 1h, 1ms),
+  ])
+
+  Console.print("{agreement.verdicts}")  // [accepted, accepted, rejected]
+
+  with Motor = Coil {} { driver.tick(2m) }  // negative pulse, positive pulse
+  Console.print("{driver.now()}")           // 2027-01-15T12:02:00.102500Z
+}
+```
+
+| Call | What it does |
+|-|-|
+| `Driver<n>.new(start, settings)` | Starts a clock with n references, at the time that its hands show. |
+| `tick(elapsed)` | Runs the clock on by what the oscillator counted, and pulses the motor. It fails, changing nothing, if that's negative or would run past the last Moment. |
+| `poll(reports)` | Takes a Span, or `none`, from each reference, and returns the agreed span and a verdict on each. The reports must be about the moment of the latest tick, so widen them by any delay. |
+| `now()` | Returns the reported time. |
+| `lag()`, `trim_ppb()`, `pulses_owed()` | Return the error that's left to close, the learned correction to the rate, and the pulses that are due but unconfirmed. |
+
+`Settings` has `slew_limit` (1000 ppm, or 3.6 seconds an hour), `drift_limit` (200 ppm) and `step` (one minute). The reported time never jumps, so start it roughly right: by default, an error of a minute takes 17 hours to close.
+
+Pulses alternate in polarity, and a positive one brings the hands to an even step, counted from 1970. **Your motor has to ignore a pulse of the same polarity as the last one that moved it,** as a tower clock's does. Then it can answer `:unconfirmed` whenever it's busy or unsure, and the next tick repeats that pulse.
+
+## The demo
+`townclock/simulation` has a town with a wandering oscillator and references that go silent, stick, creep, conspire and report nonsense. `townclock/dial` has simulated hands. demo/main.stet runs a year of them, polling five references every minute, in about a tenth of a second:
+
+    stet build demo/main.stet -o tmp/demo && tmp/demo
+
+## What's proved
+- The reported time never goes backwards, and a poll never moves it.
+- Between any two readings, it differs from the oscillator by no more than the slew limit, plus a microsecond of rounding.
+- The accepted span is the smallest that encloses every moment that more than half of the references support, and exactly those that answered and missed it are rejected.
+- Whenever most references are honest, the span contains the true time, every honest reference is accepted, and the poll doesn't move the driver's estimate further from the true time. A poll with no majority changes nothing.
+- Each pulse is for the step after the last confirmed one, has that step's polarity, and isn't sent before that step's time. A tick that succeeds sends all that are due, unless the motor leaves one unconfirmed.
+- Polling and advancing the time allocate nothing, and no index or sum in the driver can go out of range.
+
+The sweep, the steering and the pulses are proved for any number of references. The thin generic layer over them is proved for 1, 3, 5 and 16, and the law about a whole run of calls (proved.stet) for 5.
+
+## What's only tested
+- That the error really closes, and that the drift is learned well enough to coast on.
+- That the hands end up right when pulses or their confirmations are lost, which depends on the motor. The tests use the simulated one.
+- Accuracy. In each of six simulated years (test/year.stet), the clock is within 50 ms for over 95% of the time, and after the first day it's never 3 seconds off. A majority that tells the same lie is believed.
+- The simulation itself.

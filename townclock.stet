@@ -5,6 +5,9 @@
 
 pub module
 
+// `must not panic` would also bind the caller's motor, which isn't this package's business.
+must only panic explicitly
+
 import ./motor { Motor }
 import ./src/drift
 import ./src/hands { Hands }
@@ -58,6 +61,8 @@ pub fn Driver.tick<n>(edit self, elapsed: Duration) fails TickError uses motor.M
 // didn't answer. If there's no majority, the clock coasts: it keeps the rate that it has learned,
 // and finishes closing any error that it already knew of.
 pub fn Driver.poll<n>(edit self, reports: [Span?; n]) -> Agreement<n> {
+  claim never allocates
+  claim terminates
   claim encloses_majority(result.span, reports)
   claim every i in 0..n { is_fair(result.verdicts[i], reports[i], result.span) }
 

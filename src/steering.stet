@@ -63,6 +63,7 @@ pub fn SteeredClock.trim_ppb(self) -> Int { @drift.trim_ppb() }
 
 // Runs the clock on by the time that the oscillator has counted.
 pub fn SteeredClock.advance(edit self, elapsed: Duration) fails TickError {
+  claim never allocates
   claim @now() >= (old self).now() and @slew_limit == old @slew_limit
   claim if succeeds {
     is_within_limit(@exact_time() - (old self).exact_time(), elapsed.micros(), @slew_limit)
