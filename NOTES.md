@@ -3,6 +3,7 @@
 ## Open questions about the spec
 - **A majority of what?** We count every reference that the clock has, and not just those that answered. Otherwise one liar would be a majority whenever the others fell silent. So two answers out of five never steer the clock, even if they agree.
 - **Where in the span is the right time?** The spec doesn't say. Liars can stretch one end of a span, and so move its middle. We leave the driver's estimate of the time alone while it's inside the span. Otherwise we move it toward the middle, but only so far that it can't end up further from the true time. So the clock is as accurate as its references claim to be, and may be no better.
+- **Does coasting stop a correction that's under way?** We let it finish, since the last majority is the best evidence that there is, and one missed poll shouldn't discard it. The price is that if that majority lied, the clock keeps moving toward the lie, at the limit, until it gets there or there's another majority.
 - **A limit against what?** The driver can't know the true rate of time, so the limit on correction is measured against the oscillator.
 
 ## Rules that must always hold
@@ -13,3 +14,12 @@
 5. A minority can't steer my clock. With no majority, it coasts.
 6. The hands get exactly the pulses that the reported time calls for, with none lost or doubled.
 7. Memory stays fixed, however long the clock runs.
+
+## Other rules
+- A report includes both its ends, so two that only touch agree on that moment.
+- A report whose ends are the wrong way round supports no moment, and is rejected if there's a majority.
+- Each poll is judged afresh, so a reference that was rejected counts again the next time. With no majority, nobody is rejected.
+- An error is closed at the full slew limit, which includes the correction for drift.
+- The learned rate stays within `drift_limit`, and one poll changes it by at most a fortieth of that. A correction that's too large for drift to explain teaches nothing.
+- The hands show the reported time rounded down to a whole step. After a jam, a single tick sends all the pulses that are owed, so a motor that needs a rest between them answers `:unconfirmed`.
+- Time is UTC, with no leap seconds or summer time.
