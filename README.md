@@ -66,3 +66,5 @@ The sweep, the steering and the pulses are proved for any number of references. 
 - That the hands end up right when pulses or their confirmations are lost, which depends on the motor. The tests use the simulated one.
 - Accuracy. In each of six simulated years (test/year.stet), the clock is within 50 ms for over 95% of the time, and after the first day it's never 3 seconds off. A majority that tells the same lie is believed.
 - The simulation itself.
+
+A Driver is a few plain fields, so its size is fixed. That sending pulses allocates nothing isn't proved, since it runs your motor.

@@ -17,8 +17,6 @@ pub fn run(edit driver: Driver<5>, events: [Event]) -> Int {
 
   var counted = 0
   for event in events {
-    invariant driver.now() >= (old driver).now()
-    invariant driver.slew_limit() == (old driver).slew_limit()
     invariant (driver.exact_time() - (old driver).exact_time() - counted * 1_000_000_000).abs()
       <= counted * driver.slew_limit() * 1000
 

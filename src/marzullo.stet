@@ -69,11 +69,7 @@ pub fn agree<n>(reports: [Span?; n]) -> Agreement<n> {
   span = majority_span(reports, edit starts, edit ends)
 
   var verdicts = [Verdict.silent; n]
-  for i, report in reports {
-    invariant every j in 0..i { is_fair(verdicts[j], reports[j], span) }
-
-    verdicts[i] = judge(report, span)
-  }
+  for i, report in reports { verdicts[i] = judge(report, span) }
 
   Agreement { span, verdicts }
 }
@@ -83,11 +79,6 @@ fn judge(report: Span?, agreed: Span?) -> Verdict {
 
   reported = report else return :silent
   span = agreed else return :undecided
-  spec first_shared = max(reported.earliest, span.earliest)
-  prove if reported.overlaps(span) {
-    supports(report, first_shared) and supports(agreed, first_shared)
-  }
-
   if reported.overlaps(span) { :accepted } else { :rejected }
 }
 
@@ -132,18 +123,11 @@ fn insert_in_order(edit moments: [Moment], moment: Moment) {
 
   var at = moments.size - 1
   while at > 0 and moments[at - 1] > moment {
-    invariant every i in 0..at { moments[i] == before[i] }
-    invariant every i in at + 1..moments.size {
-      moments[i] == before[i - 1] and moments[i] > moment
-    }
-
     moments[at] = moments[at - 1]
     at -= 1
   }
 
   moments[at] = moment
-  prove moments == before[..at] + [moment] + before[at..]
-  prove before == before[..at] + before[at..]
 }
 
 // Walks through the sorted endpoints in order of time, with `opened - closed` spans open at each
@@ -161,7 +145,8 @@ fn sweep(starts: [Moment], ends: [Moment], quorum: Size) -> Span? {
 
   var found: Span? = none, opened = 0
   for closed, end in ends {
-    invariant opened == 0 or (closed > 0 and starts[opened - 1] <= ends[closed - 1])
+    // With j spans closed, a quorum is open from start number j + quorum - 1 until end number j.
+    // What's been found covers each such stretch so far.
     invariant every j in 0..closed {
       if j + quorum <= starts.size and starts[j + quorum - 1] <= ends[j] {
         found is some(span) and span.earliest <= starts[j + quorum - 1] and ends[j] <= span.latest
@@ -184,7 +169,6 @@ fn sweep(starts: [Moment], ends: [Moment], quorum: Size) -> Span? {
     if opened - closed >= quorum {
       proof counts_are_positions(starts, starts[closed + quorum - 1])
       proof counts_are_positions(ends, starts[closed + quorum - 1])
-      proof counts_are_positions(starts, end)
       proof counts_are_positions(ends, end)
       earliest = found?.earliest else starts[closed + quorum - 1]
       found = Span { earliest, latest: end }
