@@ -8,7 +8,7 @@ pub module
 // `must not panic` would also bind the caller's motor, which isn't this package's business.
 must only panic explicitly
 
-import ./motor { Motor }
+import ./motor { Motor, Step }
 import ./src/drift
 import ./src/hands { Hands }
 import ./src/marzullo { encloses_majority, has_majority, is_fair, supports }
@@ -30,7 +30,7 @@ pub data Settings {
   drift_limit: Ppm = 200,
 
   // How far one pulse moves the hands.
-  step: motor.Step = 1m,
+  step: Step = 1m,
 }
 
 // The driver of a clock that has n references. It holds no memory but its own few fields.
@@ -52,7 +52,26 @@ pub fn Driver.new<n>(start: Moment, settings: Settings = Settings {}) -> Driver<
 
 // Runs the clock on by what the oscillator has counted since the last tick, and sends the motor
 // the pulses that are then due. If it fails, nothing has changed.
-pub fn Driver.tick<n>(edit self, elapsed: Duration) fails TickError uses motor.Motor {
+pub fn Driver.tick<n>(edit self, elapsed: Duration) fails TickError uses Motor {
+  claim @slew_limit() == (old self).slew_limit() and @hands.step == old @hands.step
+  claim if succeeds {
+    is_within_limit(@exact_time() - (old self).exact_time(), elapsed.micros(), @slew_limit())
+  } else {
+    identical(self, old self) and Motor.pulse never called
+  }
+
+  claim if elapsed >= 0s and (old self).now().micros() + 2 * elapsed.micros() < 1 << 59 { succeeds }
+
+  // The confirmed pulses bring the hands up to the reported time, unless the motor stops them.
+  claim @hands.position
+    == old @hands.position + Motor.pulse.calls.count(call => call.result is :confirmed)
+  claim if succeeds {
+    not @hands.is_behind(@now()) or last Motor.pulse returned :unconfirmed
+  }
+
+  // No pulse is sent early, even one that goes unconfirmed.
+  claim every Hands.catch_up(_, time) returned _ { time == @now() }
+
   @clock.advance(elapsed)
   @hands.catch_up(@clock.now())
 }
