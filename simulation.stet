@@ -3,7 +3,6 @@
 
 pub module
 
-import arrays
 import random
 import ./src/simulated/oscillator
 import ./src/simulated/reference
@@ -21,13 +20,12 @@ pub type Town<n> {
 }
 
 pub fn Town.new<n>(true_time: Moment, seed: Int) -> Town<n> {
-  require n > 0
-
-  Town {
-    true_time,
-    oscillator: Oscillator.new(random.stream(seed, 0)),
-    references: arrays.filled_by(i => Reference.new(true_time, random.stream(seed, i + 1))),
+  var references = [Reference.new(true_time, random.stream(seed, 1)); n]
+  for i in 1..n {
+    references[i] = Reference.new(true_time, random.stream(seed, i + 1))
   }
+
+  Town { true_time, oscillator: Oscillator.new(random.stream(seed, 0)), references }
 }
 
 // Lets true time go by, and returns what the oscillator counted meanwhile.
