@@ -1,4 +1,5 @@
 import ../dial { Dial }
+import ../motor { Outcome }
 
 const noon = Moment.from_seconds(1_800_014_400)
 
@@ -47,4 +48,36 @@ test "a bad motor loses and doubles nothing" (start_second: i16, ticks: List<u16
   dial.fault_chance = 0.0
   with Motor = edit dial { hands.catch_up(now) }
   expect dial.shows == now.round_down(7s) and hands.owed(now) == 0
+}
+
+type Fate = works | loses_pulse | loses_confirmation
+
+// A motor whose pulses meet the given fates in turn, and work after that. It shares no code with
+// the Dial, and leaves nothing to chance.
+type ScriptedMotor { fates: List<Fate>, position: Int, pulses: Size = 0 }
+
+ScriptedMotor is Motor {
+  fn pulse(edit self, polarity: Polarity) -> Outcome {
+    fate = @fates.get(@pulses) else Fate.works
+    @pulses += 1
+    is_at_even_step = @position % 2 == 0
+    if (polarity is :negative) == is_at_even_step and fate is not :loses_pulse { @position += 1 }
+    if fate is :works { :confirmed } else { :unconfirmed }
+  }
+}
+
+test "no run of four lost pulses or confirmations loses or doubles a step" {
+  fates: List<Fate> = [each(Fate.all), each(Fate.all), each(Fate.all), each(Fate.all)]
+  var minute = each(-3, 0), motor = ScriptedMotor { fates, position: minute }
+  var hands = Hands.new(Moment.from_seconds(60 * minute), 1m)
+  for wait in [1, 0, 3, 1, 0, 0] {  // A call stops at a fault, so there are calls to spare.
+    minute += wait
+    with Motor = edit motor { hands.catch_up(Moment.from_seconds(60 * minute)) }
+    expect hands.position <= motor.position <= min(hands.position + 1, minute)
+  }
+
+  expect motor.position == minute and hands.position == minute
+
+  // Each fault cost one more pulse, and there were no others.
+  expect motor.pulses == 5 + fates.count(fate => fate is not :works)
 }

@@ -40,7 +40,7 @@ fn run_year(seed: Int) {
   var dial = Dial.new(start, 1m, seed)
   dial.fault_chance = 0.05
 
-  var coasted = 0, accurate = 0, worst = 0s
+  var coasted = 0, accurate = 0, worst = 0s, lost_pulses = 0, lost_confirmations = 0
   for minute in 0..minutes_in_year {
     before = driver.now()
     counted = town.wait(1m)
@@ -53,6 +53,8 @@ fn run_year(seed: Int) {
     behind = (driver.now().round_down(1m) - dial.shows) / 1m
     owed = driver.pulses_owed()
     confirm("the hands show the time", behind == owed or (behind == owed - 1 and owed > 0), town)
+    lost_pulses += Int(owed > 0 and behind == owed)
+    lost_confirmations += Int(behind == owed - 1)
 
     reports = town.reports()
     agreement = driver.poll(reports)
@@ -67,6 +69,8 @@ fn run_year(seed: Int) {
   dial.fault_chance = 0.0
   with Motor = edit dial { driver.tick(0s) }
   confirm("each minute had one pulse", dial.steps_taken == (driver.now() - start) / 1m, town)
+  confirm("pulses were lost", lost_pulses > 1000, town)
+  confirm("confirmations were lost", lost_confirmations > 1000, town)
 
   Console.print("seed {seed}: coasted {coasted} min, within 50 ms {accurate} min, worst {worst}")
   confirm("it had to coast", coasted > 0, town)

@@ -1,0 +1,29 @@
+const noon = Moment.from_seconds(1_800_014_400)
+
+// Other tests rely on these faults. With no lost confirmations, they couldn't meet a doubled pulse.
+test "a faulty motor loses pulses and confirmations about equally often" {
+  var dial = Dial.new(noon, 1m, each(0..4)), lost_pulses = 0, lost_confirmations = 0
+  dial.fault_chance = 0.4
+  for _ in 0..2000 {
+    before = dial.steps_taken
+    outcome = dial.pulse(if before % 2 == 0 { :negative } else { :positive })
+    match (outcome, dial.steps_taken - before) {
+      (:confirmed, 1) => {}
+      (:unconfirmed, 0) => lost_pulses += 1
+      (:unconfirmed, 1) => lost_confirmations += 1
+      else => panic("a pulse was confirmed without moving the hands, or moved them too far")
+    }
+  }
+
+  // Each should be 400, with a standard deviation of 18.
+  expect 330 <= lost_pulses <= 470
+  expect 330 <= lost_confirmations <= 470
+  expect dial.shows == noon + dial.steps_taken * 1m
+}
+
+test "a repeated polarity is ignored, even if the first pulse went unconfirmed" {
+  var dial = Dial.new(noon, 1m, each(0..4))
+  dial.fault_chance = 1.0
+  for _ in 0..50 { expect dial.pulse(:negative) == :unconfirmed }
+  expect dial.shows == noon + 1m
+}
