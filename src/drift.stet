@@ -16,27 +16,58 @@ const corrections_to_limit = 40
 const trim_per_ppb = 1_000_000
 const trim_per_ppm = 1000 * trim_per_ppb
 
-pub type Drift { limit: Ppm, trim: Int = 0, since_correction: Duration = 0s }
-  where -limit * trim_per_ppm <= trim <= limit * trim_per_ppm and since_correction >= 0s
+pub type Drift {
+  pub readonly limit: Ppm,
+  pub readonly since_correction: Duration = 0s,
+  trim: Int = 0,
+} where -limit * trim_per_ppm <= trim <= limit * trim_per_ppm and since_correction >= 0s
 
 // `limit` is the most that the oscillator may be off by.
-pub fn Drift.new(limit: Ppm) -> Drift { Drift { limit } }
+pub fn Drift.new(limit: Ppm) -> Drift {
+  claim result.limit == limit and result.exact_trim() == 0 and result.since_correction == 0s
+
+  Drift { limit }
+}
+
+// The trim in parts per 10^15, before it's rounded toward 0.
+pub spec fn Drift.exact_trim(self) -> Int { @trim }
 
 // Returns what has to be added to the oscillator's rate, in parts per billion.
 pub fn Drift.trim_ppb(self) -> Int {
   claim -1_000_000_000 <= result <= 1_000_000_000
+  claim result == @exact_trim() / 1_000_000 and result.abs() <= @limit * 1000
 
   @trim / trim_per_ppb
 }
 
 pub fn Drift.advance(edit self, elapsed: Duration) {
   require elapsed >= 0s
+  claim identical(self, Drift { ..old self, since_correction: old @since_correction + elapsed })
 
   @since_correction += elapsed
 }
 
+// Says that a correction of `femtos` femtoseconds taught no more than it should. The numbers are
+// written out, so that a slip in a constant can't change this too.
+pub spec fn learns_cautiously(before: Drift, femtos: Int, after: Drift) -> Bool {
+  change = after.exact_trim() - before.exact_trim()
+  micros = before.since_correction.micros()
+
+  is_same_way = change == 0 or change.sign() == femtos.sign()
+  is_small = 40 * change.abs() <= before.limit * 1_000_000_000
+  could_be_drift = femtos.abs() <= 4 * before.limit * 1000 * micros
+
+  // Had the trim been changed at the last correction, it would have made up no more than this one.
+  overshoots = change.abs() * micros > femtos.abs() * 1_000_000
+
+  is_same_way and is_small and (could_be_drift or change == 0) and not overshoots
+}
+
 // Learns from a poll that moved the estimate of the time by `femtos` femtoseconds.
 pub fn Drift.learn(edit self, femtos: i128) {
+  claim learns_cautiously(old self, femtos, self) and @limit == old @limit
+  claim @since_correction == if femtos == 0 { old @since_correction } else { 0s }
+
   if femtos == 0 { return }
 
   // The oscillator and the trim may each be off by the limit, and a correction may be twice the
