@@ -43,6 +43,7 @@ pub type Driver<n> { clock: SteeredClock, hands: Hands }
 pub fn Driver.new<n>(start: Moment, settings: Settings = Settings {}) -> Driver<n> {
   claim result.now() == start and result.slew_limit() == settings.slew_limit
   claim result.hands.step == settings.step and not result.hands.is_behind(start)
+  claim result.lag() == 0s and result.pulses_owed() == 0
 
   Driver {
     clock: SteeredClock.new(start, settings.slew_limit, settings.drift_limit),
@@ -67,6 +68,10 @@ pub fn Driver.tick<n>(edit self, elapsed: Duration) fails TickError uses Motor {
     == old @hands.position + Motor.pulse.calls.count(call => call.result is :confirmed)
   claim if succeeds {
     not @hands.is_behind(@now()) or last Motor.pulse returned :unconfirmed
+  }
+
+  claim if succeeds {
+    @pulses_owed() == 0 or last Motor.pulse returned :unconfirmed
   }
 
   // No pulse is sent early, even one that goes unconfirmed.
@@ -116,17 +121,33 @@ pub fn Driver.poll<n>(edit self, reports: [Span?; n]) -> Agreement<n> {
 }
 
 // Returns the reported time.
-pub fn Driver.now<n>(self) -> Moment { @clock.now() }
+pub fn Driver.now<n>(self) -> Moment {
+  claim result.micros() == @exact_time().floor_div(1_000_000_000)
+
+  @clock.now()
+}
 
 // Returns the error that's still to be closed. It's positive if the clock is slow.
-pub fn Driver.lag<n>(self) -> Duration { @clock.lag() }
+pub fn Driver.lag<n>(self) -> Duration {
+  claim @now().micros() + result.micros() == @exact_estimate().floor_div(1_000_000_000)
+
+  @clock.lag()
+}
 
 // Returns what's added to the oscillator's rate to cancel its drift, in parts per billion.
 pub fn Driver.trim_ppb<n>(self) -> Int { @clock.trim_ppb() }
 
 // Returns how many pulses are due but unconfirmed. It's 0 unless the motor is in trouble.
-pub fn Driver.pulses_owed<n>(self) -> Int { @hands.owed(@now()) }
+pub fn Driver.pulses_owed<n>(self) -> Int {
+  // That many more steps after the last confirmed one would show the reported time, rounded down.
+  spec step = @hands.step.micros()
+  claim (@hands.position + result) * step <= @now().micros() < (@hands.position + result + 1) * step
+  claim result >= 0
 
-// These are for claims. The exact time is in femtoseconds, and `now` rounds it down.
+  @hands.owed(@now())
+}
+
+// These are for claims. The exact time and the estimate of the true time are in femtoseconds.
 pub spec fn Driver.exact_time<n>(self) -> Int { @clock.exact_time() }
+pub spec fn Driver.exact_estimate<n>(self) -> Int { @clock.exact_estimate() }
 pub spec fn Driver.slew_limit<n>(self) -> Ppm { @clock.slew_limit }

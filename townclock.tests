@@ -22,6 +22,17 @@ test "the clock follows the majority, and the hands follow the clock" {
   expect driver.lag() == 0s and driver.pulses_owed() == 0
 }
 
+test "a fast clock has a negative lag, which shrinks as the clock runs slow" {
+  var driver = Driver<1>.new(noon)
+  _ = driver.poll([says(noon - 2s)])
+  expect driver.lag() == -2s
+
+  driver.tick(500s)
+  expect driver.now() == noon + 499.5s and driver.lag() == -1.5s
+  driver.tick(1h)
+  expect driver.now() == noon + 1h + 498s and driver.lag() == 0s
+}
+
 test "with no majority, the clock carries on as if it hadn't polled" {
   var driver = Driver<3>.new(noon)
   driver.tick(1m)
@@ -49,6 +60,18 @@ test "a jammed motor doesn't hold up the time, and the hands catch up afterward"
 
   driver.tick(0s)
   expect Motor.shows == noon + 10m and driver.pulses_owed() == 0
+}
+
+test "a pulse is owed from the moment that its step begins until it's confirmed" {
+  var driver = Driver<1>.new(noon + 59s)
+  driver.tick(1s - 1us)
+  expect driver.pulses_owed() == 0 and Motor.pulse never called
+
+  Motor.pulse.answer_next(:unconfirmed)
+  driver.tick(1us)
+  expect driver.pulses_owed() == 1
+  driver.tick(0s)
+  expect driver.pulses_owed() == 0 and Motor.shows == noon + 1m
 }
 
 test "the settings choose the limits and the step" with Motor = Dial.new(noon, 1s) {

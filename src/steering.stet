@@ -46,6 +46,9 @@ pub fn SteeredClock.now(self) -> Moment {
 // The reported time in femtoseconds, before it's rounded down to a Moment.
 pub spec fn SteeredClock.exact_time(self) -> Int { @reported }
 
+// The estimate of the true time, in femtoseconds.
+pub spec fn SteeredClock.exact_estimate(self) -> Int { @estimate }
+
 // How far the estimate is from a moment, in femtoseconds.
 pub spec fn SteeredClock.estimate_error(self, truth: Moment) -> Int {
   (@estimate - truth.micros() * 1_000_000_000).abs()
