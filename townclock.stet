@@ -12,7 +12,9 @@ import ./motor { Motor, Step }
 import ./src/drift
 import ./src/hands { Hands }
 import ./src/marzullo { encloses_majority, has_majority, is_fair, supports }
-import ./src/steering { SteeredClock, is_within_limit }
+import ./src/steering {
+  SteeredClock, chases_estimate, closes_by, is_within_limit, runs_at_learned_rate,
+}
 
 pub type Span = marzullo.Span
 pub type Verdict = marzullo.Verdict
@@ -61,6 +63,24 @@ pub fn Driver.tick<n>(edit self, elapsed: Duration) fails TickError uses Motor {
     identical(self, old self) and Motor.pulse never called
   }
 
+  // The estimate runs at the learned rate, and the reported time moves toward it and never past it.
+  claim if succeeds {
+    runs_at_learned_rate(old @clock, elapsed.micros(), @clock)
+      and chases_estimate(old @clock, elapsed.micros(), @clock)
+  }
+
+  // So if the limit leaves room for the trim, an error closes, and a clock that has none coasts at
+  // the learned rate.
+  spec spare = (old @clock).spare_ppb()
+  claim if succeeds and spare >= 0 {
+    closes_by((old @clock).exact_lag(), elapsed.micros() * spare, @clock.exact_lag())
+  }
+
+  claim if succeeds and spare >= 0 and (old @clock).exact_lag() == 0 {
+    @exact_time() - (old self).exact_time() == elapsed.micros() * (1_000_000_000 + @trim_ppb())
+  }
+
+  claim if elapsed < 0s { fails }
   claim if elapsed >= 0s and (old self).now().micros() + 2 * elapsed.micros() < 1 << 59 { succeeds }
 
   // The confirmed pulses bring the hands up to the reported time, unless the motor stops them.
@@ -135,7 +155,11 @@ pub fn Driver.lag<n>(self) -> Duration {
 }
 
 // Returns what's added to the oscillator's rate to cancel its drift, in parts per billion.
-pub fn Driver.trim_ppb<n>(self) -> Int { @clock.trim_ppb() }
+pub fn Driver.trim_ppb<n>(self) -> Int {
+  claim result == @clock.drift.exact_trim() / 1_000_000
+
+  @clock.trim_ppb()
+}
 
 // Returns how many pulses are due but unconfirmed. It's 0 unless the motor is in trouble.
 pub fn Driver.pulses_owed<n>(self) -> Int {

@@ -25,7 +25,7 @@ TickError is Shown {
 
 pub type SteeredClock {
   pub readonly slew_limit: Ppm,
-  drift: Drift,
+  pub readonly drift: Drift,
   reported: Femtos,
   estimate: Femtos,
 }
@@ -59,6 +59,39 @@ pub spec fn is_within_limit(femtos: Int, micros: Int, limit: Ppm) -> Bool {
   micros * (1_000_000 - limit) * 1000 <= femtos <= micros * (1_000_000 + limit) * 1000
 }
 
+// How far the reported time is behind the estimate, in femtoseconds.
+pub spec fn SteeredClock.exact_lag(self) -> Int { @estimate - @reported }
+
+// How fast the estimate runs, in femtoseconds for each microsecond that the oscillator counts.
+pub spec fn SteeredClock.learned_rate(self) -> Int { 1_000_000_000 + @trim_ppb() }
+
+// What's left of the slew limit for closing an error once the trim has had its share, in parts per
+// billion. If it's negative, the reported time can't keep up with the estimate.
+pub spec fn SteeredClock.spare_ppb(self) -> Int { @slew_limit * 1000 - @trim_ppb().abs() }
+
+// Says that the estimate ran at the learned rate for `micros`, or until the end of time.
+pub spec fn runs_at_learned_rate(before: SteeredClock, micros: Int, after: SteeredClock) -> Bool {
+  after.estimate == min(before.estimate + micros * before.learned_rate(), last_femto)
+    and after.drift.exact_trim() == before.drift.exact_trim()
+    and after.drift.limit == before.drift.limit
+}
+
+// Says that the reported time was corrected toward the estimate and not past it, and that it either
+// got there or used the whole of the limit.
+pub spec fn chases_estimate(before: SteeredClock, micros: Int, after: SteeredClock) -> Bool {
+  uncorrected = before.reported + micros * 1_000_000_000
+  correction = after.reported - uncorrected
+  needed = after.estimate - uncorrected
+
+  min(needed, 0) <= correction <= max(needed, 0)
+    and (correction == needed or correction.abs() == micros * before.slew_limit * 1000)
+}
+
+// Says that a lag didn't change sides, and shrank by at least `femtos` or else to nothing.
+pub spec fn closes_by(before: Int, femtos: Int, after: Int) -> Bool {
+  min(before + femtos, 0) <= after <= max(before - femtos, 0)
+}
+
 // Returns how far the reported time is behind the estimate, which is negative if it's ahead.
 pub fn SteeredClock.lag(self) -> Duration { to_moment(@estimate) - @now() }
 
@@ -72,6 +105,12 @@ pub fn SteeredClock.advance(edit self, elapsed: Duration) fails TickError {
     is_within_limit(@exact_time() - (old self).exact_time(), elapsed.micros(), @slew_limit)
   } else {
     identical(self, old self)
+  }
+
+  claim if succeeds {
+    runs_at_learned_rate(old self, elapsed.micros(), self)
+      and chases_estimate(old self, elapsed.micros(), self)
+      and @drift.since_correction == old @drift.since_correction + elapsed
   }
 
   // A tick is only refused if it's negative, or could reach the end of time at double speed.

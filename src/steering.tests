@@ -108,6 +108,28 @@ test "the trim stays within the oscillator's limit" {
   expect clock.trim_ppb() == -200_000
 }
 
+test "a clock with no error coasts at exactly the learned rate" {
+  way = each(-1, 1)
+  var clock = clock_at(noon)
+  clock.advance(7h)
+  clock.steer(Span.around(noon + 7h + way * 2s, 0s))
+  clock.advance(1h)
+  expect clock.trim_ppb() == way * 5000 and clock.lag() == 0s
+
+  before = clock.now()
+  clock.advance(1000s)
+  expect clock.now() == before + 1000s + way * 5ms
+}
+
+test "the slew limit holds even if it's less than the learned rate needs" {
+  way = each(-1, 1)
+  var clock = clock_at(noon, 2)
+  clock.advance(7h)
+  clock.steer(Span.around(noon + 7h + way * 2s, 0s))
+  clock.advance(1000s)
+  expect clock.now() == noon + 7h + 1000s + way * 2ms and clock.lag() == way * 2003ms
+}
+
 test "one long tick ends where many short ones do" (offset: i32, ticks: List<u32>) {
   var whole = clock_at(noon), truth = noon
   follow(edit whole, edit truth, 70, 1m, 10m)
