@@ -9,11 +9,11 @@ pub module
 must only panic explicitly
 
 import ./motor { Motor, Step }
-import ./src/drift
+import ./src/drift { Drift }
 import ./src/hands { Hands }
 import ./src/marzullo { encloses_majority, has_majority, is_fair, supports }
 import ./src/steering {
-  SteeredClock, chases_estimate, closes_by, is_within_limit, runs_at_learned_rate,
+  SteeredClock, chases_estimate, closes_by, follows_span, is_within_limit, runs_at_learned_rate,
 }
 
 pub type Span = marzullo.Span
@@ -46,6 +46,8 @@ pub fn Driver.new<n>(start: Moment, settings: Settings = Settings {}) -> Driver<
   claim result.now() == start and result.slew_limit() == settings.slew_limit
   claim result.hands.step == settings.step and not result.hands.is_behind(start)
   claim result.lag() == 0s and result.pulses_owed() == 0
+  claim result.exact_time() == start.micros() * 1_000_000_000 and result.clock.exact_lag() == 0
+  claim identical(result.clock.drift, Drift.new(settings.drift_limit))
 
   Driver {
     clock: SteeredClock.new(start, settings.slew_limit, settings.drift_limit),
@@ -65,8 +67,8 @@ pub fn Driver.tick<n>(edit self, elapsed: Duration) fails TickError uses Motor {
 
   // The estimate runs at the learned rate, and the reported time moves toward it and never past it.
   claim if succeeds {
-    runs_at_learned_rate(old @clock, elapsed.micros(), @clock)
-      and chases_estimate(old @clock, elapsed.micros(), @clock)
+    runs_at_learned_rate(old @clock, elapsed, @clock)
+      and chases_estimate(old @clock, elapsed, @clock)
   }
 
   // So if the limit leaves room for the trim, an error closes, and a clock that has none coasts at
@@ -127,6 +129,10 @@ pub fn Driver.poll<n>(edit self, reports: [Span?; n]) -> Agreement<n> {
     }
   }
 
+  // A majority always steers. It changes the learned rate by at most a fortieth of the limit.
+  claim if result.span is some(span) { follows_span(old @clock, span, @clock) }
+  claim (@trim_ppb() - (old self).trim_ppb()).abs() * 40 <= @clock.drift.limit * 1000
+
   // The reported time doesn't jump.
   claim @exact_time() == (old self).exact_time() and @slew_limit() == (old self).slew_limit()
 
@@ -157,6 +163,7 @@ pub fn Driver.lag<n>(self) -> Duration {
 // Returns what's added to the oscillator's rate to cancel its drift, in parts per billion.
 pub fn Driver.trim_ppb<n>(self) -> Int {
   claim result == @clock.drift.exact_trim() / 1_000_000
+  claim result.abs() <= @clock.drift.limit * 1000
 
   @clock.trim_ppb()
 }

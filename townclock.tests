@@ -85,6 +85,21 @@ test "the settings choose the limits and the step" with Motor = Dial.new(noon, 1
   expect driver.now() == noon + 170s and Motor.steps_taken == 170
 }
 
+test "by default, one poll teaches at most a fortieth of 200 ppm" {
+  way = each(-1, 1)
+  var driver = Driver<1>.new(noon)
+  driver.tick(7h)
+  _ = driver.poll([says(noon + 7h + way * 2s)])
+  expect driver.trim_ppb() == way * 5000
+}
+
+test "repeating a lie at once teaches nothing more" {
+  var driver = Driver<1>.new(noon)
+  driver.tick(7h)
+  for count in 1..=50 { _ = driver.poll([says(noon + 7h + count * 2s)]) }
+  expect driver.trim_ppb() == 5000 and driver.lag() == 100s
+}
+
 test "a refused tick sends nothing" {
   var driver = Driver<1>.new(noon)
   expect driver.tick(-1s) fails :negative

@@ -2,7 +2,7 @@
 // true time, which a poll may move at once, and the reported time, which chases the estimate at a
 // limited rate.
 
-import ./drift { Drift, Ppm }
+import ./drift { Drift, Ppm, learns_cautiously }
 import ./marzullo { Span }
 
 // Times are kept in femtoseconds since 1970. A microsecond at a rate in parts per billion is a
@@ -69,16 +69,22 @@ pub spec fn SteeredClock.learned_rate(self) -> Int { 1_000_000_000 + @trim_ppb()
 // billion. If it's negative, the reported time can't keep up with the estimate.
 pub spec fn SteeredClock.spare_ppb(self) -> Int { @slew_limit * 1000 - @trim_ppb().abs() }
 
-// Says that the estimate ran at the learned rate for `micros`, or until the end of time.
-pub spec fn runs_at_learned_rate(before: SteeredClock, micros: Int, after: SteeredClock) -> Bool {
-  after.estimate == min(before.estimate + micros * before.learned_rate(), last_femto)
+// Says that the estimate ran at the learned rate, or to the end of time, and nothing was learned.
+pub spec fn runs_at_learned_rate(
+  before: SteeredClock,
+  elapsed: Duration,
+  after: SteeredClock,
+) -> Bool {
+  after.estimate == min(before.estimate + elapsed.micros() * before.learned_rate(), last_femto)
     and after.drift.exact_trim() == before.drift.exact_trim()
     and after.drift.limit == before.drift.limit
+    and after.drift.since_correction == before.drift.since_correction + elapsed
 }
 
 // Says that the reported time was corrected toward the estimate and not past it, and that it either
 // got there or used the whole of the limit.
-pub spec fn chases_estimate(before: SteeredClock, micros: Int, after: SteeredClock) -> Bool {
+pub spec fn chases_estimate(before: SteeredClock, elapsed: Duration, after: SteeredClock) -> Bool {
+  micros = elapsed.micros()
   uncorrected = before.reported + micros * 1_000_000_000
   correction = after.reported - uncorrected
   needed = after.estimate - uncorrected
@@ -90,6 +96,21 @@ pub spec fn chases_estimate(before: SteeredClock, micros: Int, after: SteeredClo
 // Says that a lag didn't change sides, and shrank by at least `femtos` or else to nothing.
 pub spec fn closes_by(before: Int, femtos: Int, after: Int) -> Bool {
   min(before + femtos, 0) <= after <= max(before - femtos, 0)
+}
+
+// Says that the estimate is now inside the span, that nothing changed if it already was, and that
+// the rate learned no more than it should from the move.
+pub spec fn follows_span(before: SteeredClock, span: Span, after: SteeredClock) -> Bool {
+  earliest = span.earliest.micros() * 1_000_000_000
+  latest = span.latest.micros() * 1_000_000_000
+
+  earliest <= after.estimate <= latest
+    and learns_cautiously(before.drift, after.estimate - before.estimate, after.drift)
+    and if earliest <= before.estimate <= latest {
+      identical(after, before)
+    } else {
+      after.drift.since_correction == 0s and after.drift.limit == before.drift.limit
+    }
 }
 
 // Returns how far the reported time is behind the estimate, which is negative if it's ahead.
@@ -108,9 +129,7 @@ pub fn SteeredClock.advance(edit self, elapsed: Duration) fails TickError {
   }
 
   claim if succeeds {
-    runs_at_learned_rate(old self, elapsed.micros(), self)
-      and chases_estimate(old self, elapsed.micros(), self)
-      and @drift.since_correction == old @drift.since_correction + elapsed
+    runs_at_learned_rate(old self, elapsed, self) and chases_estimate(old self, elapsed, self)
   }
 
   // A tick is only refused if it's negative, or could reach the end of time at double speed.
@@ -137,6 +156,7 @@ pub fn SteeredClock.advance(edit self, elapsed: Duration) fails TickError {
 pub fn SteeredClock.steer(edit self, span: Span) {
   require span.earliest <= span.latest
   claim @exact_time() == (old self).exact_time() and @slew_limit == old @slew_limit
+  claim follows_span(old self, span, self)
 
   // Wherever in the span the true time is, the estimate ends up no further from it than it was, and
   // within the span's width of it.
