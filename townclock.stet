@@ -98,6 +98,11 @@ pub fn Driver.tick<n>(edit self, elapsed: Duration) fails TickError uses Motor {
 
   // No pulse is sent early, even one that goes unconfirmed.
   claim every Hands.catch_up(_, time) returned _ { time == @now() }
+  claim never uses Motor except [Hands.catch_up]
+
+  // A jammed motor can't hold the tick up, and one that needs a rest gets it.
+  claim terminates
+  claim before Motor.pulse(_) { Motor.pulse never returned :unconfirmed }
 
   @clock.advance(elapsed)
   @hands.catch_up(@clock.now())

@@ -19,6 +19,7 @@ pub fn Hands.owed(self, now: Moment) -> Int { step_at(now, @step) - @position }
 
 // Sends the pulses that are owed. It stops at one that's unconfirmed, which the next call repeats.
 pub fn Hands.catch_up(edit self, now: Moment) {
+  claim terminates
   claim @step == old @step
   claim @position == old @position + Motor.pulse.calls.count(call => call.result is :confirmed)
 
@@ -28,6 +29,7 @@ pub fn Hands.catch_up(edit self, now: Moment) {
     next * (old @step).micros() <= now.micros() and (polarity is :positive) == (next % 2 == 0)
   }
 
+  claim before Motor.pulse(_) { Motor.pulse never returned :unconfirmed }
   claim if not (old self).is_ahead_of(now) { not @is_ahead_of(now) }
   claim not @is_behind(now) or last Motor.pulse returned :unconfirmed
 
