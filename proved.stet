@@ -1,7 +1,9 @@
 // Laws about a whole run of calls. This file is only here for its proofs, and users can't import
 // it.
 
-import ./townclock { Driver, Span }
+import ./motor { Motor }
+import ./src/simulated/scripted_motor { ScriptedMotor }
+import ./townclock { Driver, Settings, Span }
 
 pub type Event = tick(Duration) | poll([Span?; 5])
 
@@ -30,4 +32,38 @@ pub fn run(edit driver: Driver<5>, events: [Event]) -> Int {
   }
 
   counted
+}
+
+// The step that the hands should show at a time.
+spec fn step_at(time: Moment, settings: Settings) -> Int {
+  time.micros().floor_div(settings.step.micros())
+}
+
+// Whichever pulses and confirmations are lost, the hands really show the reported time, less the
+// pulses that are owed. One of those may have moved them already, but they're never ahead.
+pub fn run_hands(
+  start: Moment,
+  settings: Settings,
+  events: [Event],
+  edit motor: ScriptedMotor,
+) -> Driver<5> {
+  proved require motor.position == step_at(start, settings)
+  claim motor.position <= step_at(result.now(), settings)
+  claim 0 <= motor.position + result.pulses_owed() - step_at(result.now(), settings) <= 1
+
+  var driver = Driver<5>.new(start, settings)
+  for event in events {
+    invariant driver.step() == settings.step
+    invariant 0 <= motor.position - driver.last_confirmed_step() <= 1
+    invariant motor.position <= step_at(driver.now(), settings)
+
+    match event {
+      :tick(elapsed) => with Motor = edit motor {
+        driver.tick(elapsed) catch _ {}  // The rule holds even if a tick is refused.
+      }
+      :poll(reports) => _ = driver.poll(reports)
+    }
+  }
+
+  driver
 }

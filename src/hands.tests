@@ -1,5 +1,5 @@
 import ../dial { Dial }
-import ../motor { Outcome }
+import ./simulated/scripted_motor { Fate, ScriptedMotor }
 
 const noon = Moment.from_seconds(1_800_014_400)
 
@@ -48,22 +48,6 @@ test "a bad motor loses and doubles nothing" (start_second: i16, ticks: List<u16
   dial.fault_chance = 0.0
   with Motor = edit dial { hands.catch_up(now) }
   expect dial.shows == now.round_down(7s) and hands.owed(now) == 0
-}
-
-type Fate = works | loses_pulse | loses_confirmation
-
-// A motor whose pulses meet the given fates in turn, and work after that. It shares no code with
-// the Dial, and leaves nothing to chance.
-type ScriptedMotor { fates: List<Fate>, position: Int, pulses: Size = 0 }
-
-ScriptedMotor is Motor {
-  fn pulse(edit self, polarity: Polarity) -> Outcome {
-    fate = @fates.get(@pulses) else Fate.works
-    @pulses += 1
-    is_at_even_step = @position % 2 == 0
-    if (polarity is :negative) == is_at_even_step and fate is not :loses_pulse { @position += 1 }
-    if fate is :works { :confirmed } else { :unconfirmed }
-  }
 }
 
 test "no run of four lost pulses or confirmations loses or doubles a step" {
