@@ -51,6 +51,10 @@ pub fn run_hands(
   claim motor.position <= step_at(result.now(), settings)
   claim 0 <= motor.position + result.pulses_owed() - step_at(result.now(), settings) <= 1
 
+  // Memory stays fixed, from the start and through every pulse. This can't be claimed of a tick
+  // alone, since the caller's motor may allocate.
+  claim never allocates
+
   var driver = Driver<5>.new(start, settings)
   for event in events {
     invariant driver.step() == settings.step

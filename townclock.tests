@@ -106,6 +106,14 @@ test "a refused tick sends nothing" {
   expect driver.now() == noon and Motor.pulse never called
 }
 
+// This only compiles for a type that neither owns nor borrows memory.
+fn plain_copy<T: Plain>(value: T) -> T { value }
+
+test "a driver has nowhere to grow" {
+  driver = Driver<5>.new(noon)
+  expect plain_copy(driver) == driver
+}
+
 test "a clock with no references coasts" {
   var driver = Driver<0>.new(noon)
   expect driver.poll([]).span is none
