@@ -2,10 +2,17 @@
 // it.
 
 import ./motor { Motor }
+import ./src/marzullo { has_majority }
+import ./src/steering { closes_by }
 import ./src/simulated/scripted_motor { ScriptedMotor }
 import ./townclock { Driver, Settings, Span }
 
 pub type Event = tick(Duration) | poll([Span?; 5])
+
+// What the oscillator counts during some events, in microseconds.
+spec fn length(events: [Event]) -> Int {
+  events.sum(event => if event is :tick(elapsed) { elapsed.micros() } else { 0 })
+}
 
 // Between any two readings, whatever the references said, the clock hasn't gone backwards, and it
 // differs from the oscillator by no more than its limit and a microsecond of rounding. The result
@@ -17,8 +24,18 @@ pub fn run(edit driver: Driver<5>, events: [Event]) -> Int {
     correction.abs() * 1_000_000 < result * (old driver).slew_limit() + 1_000_000
   }
 
+  // No tick is dropped, and none is refused unless it's negative or the end of time is near.
+  claim if succeeds { result == length(events) }
+  claim if fails {
+    any at in 0..events.size {
+      events[at] is :tick(elapsed)
+        and (elapsed < 0s or (old driver).now().micros() + 2 * length(events[..=at]) >= 1 << 59)
+    }
+  }
+
   var counted = 0
-  for event in events {
+  for at, event in events {
+    invariant counted == length(events[..at])
     invariant (driver.exact_time() - (old driver).exact_time() - counted * 1_000_000_000).abs()
       <= counted * driver.slew_limit() * 1000
 
@@ -32,6 +49,50 @@ pub fn run(edit driver: Driver<5>, events: [Event]) -> Int {
   }
 
   counted
+}
+
+// However long there's no majority, the learned rate stays as it was. If the limit leaves room for
+// that rate, the clock finishes closing its error, and with none it runs at exactly that rate.
+pub fn coast(edit driver: Driver<5>, events: [Event]) {
+  proved require every event in events {
+    if event is :poll(reports) {
+      every moment: Moment { not has_majority(reports, moment) }
+    }
+  }
+
+  spec trim = (old driver).trim_ppb()
+  spec spare = (old driver).slew_limit() * 1000 - trim.abs()
+  spec lag = (old driver).exact_estimate() - (old driver).exact_time()
+  claim driver.trim_ppb() == trim
+  claim if succeeds and spare >= 0 {
+    closes_by(lag, length(events) * spare, driver.exact_estimate() - driver.exact_time())
+  }
+
+  claim if succeeds and spare >= 0 and lag == 0 {
+    driver.exact_time() - (old driver).exact_time() == length(events) * (1_000_000_000 + trim)
+  }
+
+  spec var counted = 0
+  for at, event in events {
+    invariant counted == length(events[..at])
+    invariant driver.trim_ppb() == trim and driver.slew_limit() == (old driver).slew_limit()
+    invariant if spare >= 0 {
+      closes_by(lag, counted * spare, driver.exact_estimate() - driver.exact_time())
+    }
+
+    invariant if spare >= 0 and lag == 0 {
+      driver.exact_estimate() == driver.exact_time()
+        and driver.exact_time() - (old driver).exact_time() == counted * (1_000_000_000 + trim)
+    }
+
+    match event {
+      :tick(elapsed) => {
+        driver.tick(elapsed)
+        spec counted += elapsed.micros()
+      }
+      :poll(reports) => _ = driver.poll(reports)
+    }
+  }
 }
 
 // The step that the hands should show at a time.
