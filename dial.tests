@@ -27,3 +27,13 @@ test "a repeated polarity is ignored, even if the first pulse went unconfirmed" 
   for _ in 0..50 { expect dial.pulse(:negative) == :unconfirmed }
   expect dial.shows == noon + 1m
 }
+
+fn outcomes(seed: Int) -> List<Outcome> {
+  var dial = Dial.new(noon, 1m, seed)
+  dial.fault_chance = 0.5
+  List.filled_by(40, _ => dial.pulse(:negative))
+}
+
+test "the seed chooses the faults" {
+  expect outcomes(1) == outcomes(1) and outcomes(1) != outcomes(2)
+}
