@@ -8,10 +8,18 @@ pub data Span { earliest: Moment, latest: Moment }
 
 // Returns the span that a reference means by "it's `time`, give or take `error`".
 pub fn Span.around(time: Moment, error: Duration) -> Span {
+  claim if error >= 0s {
+    every moment: Moment { supports(result, moment) == ((moment - time).abs() <= error) }
+  }
+
   Span { earliest: time - error, latest: time + error }
 }
 
-pub fn Span.has(self, moment: Moment) -> Bool { @earliest <= moment <= @latest }
+pub fn Span.has(self, moment: Moment) -> Bool {
+  claim result == supports(self, moment)
+
+  @earliest <= moment <= @latest
+}
 
 // Says whether the two spans have a moment in common.
 pub fn Span.overlaps(self, other: Span) -> Bool {

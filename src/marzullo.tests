@@ -40,6 +40,11 @@ test "a backwards span cancels nobody's vote, and is rejected" {
   expect agreement.verdicts[2] == :rejected
 }
 
+test "a negative error makes a backwards span, which supports nothing" {
+  expect Span.around(at(5), -1s) == span(6, 4)
+  expect agree([Span.around(at(5), -1s)]).span is none
+}
+
 test "a report may reach the ends of time" {
   always: Span? = Span.around(at(0), Duration.from_seconds(Int.max_value()))
   expect agree([always, span(1, 2), none]).span == span(1, 2)
