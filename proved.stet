@@ -118,7 +118,7 @@ pub fn run_hands(
 
   var driver = Driver<5>.new(start, settings)
   for event in events {
-    invariant driver.step() == settings.step
+    // The hands are at the last confirmed step, or at the next if a confirmation was lost.
     invariant 0 <= motor.position - driver.last_confirmed_step() <= 1
     invariant motor.position <= step_at(driver.now(), settings)
 

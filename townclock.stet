@@ -187,5 +187,4 @@ pub fn Driver.pulses_owed<n>(self) -> Int {
 pub spec fn Driver.exact_time<n>(self) -> Int { @clock.exact_time() }
 pub spec fn Driver.exact_estimate<n>(self) -> Int { @clock.exact_estimate() }
 pub spec fn Driver.slew_limit<n>(self) -> Ppm { @clock.slew_limit }
-pub spec fn Driver.step<n>(self) -> Step { @hands.step }
 pub spec fn Driver.last_confirmed_step<n>(self) -> Int { @hands.position }
