@@ -20,6 +20,6 @@
 - A report whose ends are the wrong way round supports no moment, and is rejected if there's a majority.
 - Each poll is judged afresh, so a reference that was rejected counts again the next time. With no majority, nobody is rejected.
 - An error is closed at the full slew limit, which includes the correction for drift.
-- The learned rate stays within `drift_limit`, and one poll changes it by at most a fortieth of that. A correction that's too large for drift to explain teaches nothing.
+- The learned rate stays within `drift_limit`, and one poll changes it by at most a fortieth of that. A correction that's too large for drift to explain teaches nothing. That's one of over four times what `drift_limit` allows since the last correction.
 - The hands show the reported time rounded down to a whole step. After a jam, a single tick sends all the pulses that are owed, so a motor that needs a rest between them answers `:unconfirmed`.
 - Time is UTC, with no leap seconds or summer time.

@@ -52,19 +52,44 @@ Pulses alternate in polarity, and a positive one brings the hands to an even ste
     stet build demo/main.stet -o tmp/demo && tmp/demo
 
 ## What's proved
+**The time**
 - The reported time never goes backwards, and a poll never moves it.
 - Between any two readings, it differs from the oscillator by no more than the slew limit, plus a microsecond of rounding.
-- The accepted span is the smallest that encloses every moment that more than half of the references support, and exactly those that answered and missed it are rejected.
-- Whenever most references are honest, the span contains the true time, every honest reference is accepted, and the poll doesn't move the driver's estimate further from the true time. A poll with no majority changes nothing.
-- Each pulse is for the step after the last confirmed one, has that step's polarity, and isn't sent before that step's time. A tick that succeeds sends all that are due, unless the motor leaves one unconfirmed.
-- Polling and advancing the time allocate nothing, and no index or sum in the driver can go out of range.
+- The driver keeps an estimate of the true time, which runs at the learned rate. Each tick corrects the reported time toward it and never past it, and either gets there or uses the whole limit. `lag()` is the estimate less the reported time, with each rounded down to a microsecond.
+- If the learned rate is within the slew limit, a lag closes at least as fast as the rest of the limit allows. A clock that has no lag then coasts at exactly the learned rate, however long there's no majority.
+- A negative tick is refused. Any other is accepted, unless it could reach the last Moment at double speed. One that's refused changes nothing and sends nothing.
 
-The sweep, the steering and the pulses are proved for any number of references. The thin generic layer over them is proved for 1, 3, 5 and 16, and the law about a whole run of calls (proved.stet) for 5.
+**The references**
+- The accepted span is the smallest that encloses every moment that more than half of the references support, and exactly those that answered and missed it are rejected.
+- Whenever most references are honest, the span contains the true time, every honest reference is accepted, and the poll doesn't move the estimate further from the true time.
+- A poll with a majority leaves the estimate inside the span, and changes nothing if it was there already. A poll with no majority changes nothing.
+
+**The learned rate**
+- It starts at 0, stays within `drift_limit`, and only changes in a poll.
+- One poll changes it by at most a fortieth of that limit, and only in the direction that the estimate moved. A move of over four times what the limit allows since the last one teaches nothing.
+
+**The hands**
+- Each pulse is for the step after the last confirmed one, has that step's polarity, and isn't sent before that step's time. A tick that succeeds sends all that are due, but stops at the first that's unconfirmed.
+- `pulses_owed()` is exactly the steps from the last confirmed one to the reported time.
+- Whichever pulses and confirmations are lost, the hands are never ahead of the reported time. They're behind it by `pulses_owed()` or one step less, so they're right whenever that's 0.
+
+**Memory and panics**
+- Starting a driver, polling and ticking allocate nothing, even when pulses are sent. The compiler checks this.
+- Every poll and tick ends, and no index or sum in the driver can go out of range.
+
+## Where the proofs stop
+- The sweep, each step of the steering, and the pulses are proved for any number of references. The generic layer that joins them, with its claims on `Driver`, is proved for 1, 3, 5 and 16. The laws about a whole run of calls (proved.stet) are proved for 5.
+- Where the hands really are is proved on a model, src/simulated/scripted_motor.stet. Your motor has to behave as that does: it starts at the time that you gave, ignores a repeated polarity, and never confirms a pulse that it lost.
+- Your motor may allocate, panic or never return. The proofs don't cover what it does.
+- The limits on learning would also hold of a driver that learned nothing, and nothing is proved about how close the reported time is to the true time.
 
 ## What's only tested
-- That the error really closes, and that the drift is learned well enough to coast on.
-- That the hands end up right when pulses or their confirmations are lost, which depends on the motor. The tests use the simulated one.
+- How much a correction teaches, and that the drift is learned well enough to coast on.
+- Where inside the span a corrected estimate lands, and the default settings.
 - Accuracy. In each of six simulated years (test/year.stet), the clock is within 50 ms for over 95% of the time, and after the first day it's never 3 seconds off. A majority that tells the same lie is believed.
-- The simulation itself.
+- The simulated town and dial, including that they really have each fault that the other tests rely on.
 
-A Driver is a few plain fields, so its size is fixed. That sending pulses allocates nothing isn't proved, since it runs your motor.
+The demo's speed was only measured by hand.
+
+## What's checked at run time
+Unless your own program proves them, a limit outside 0 to 1,000,000 ppm or a step that isn't positive panics where you build the `Settings`, and a negative time panics in `Town.wait`.
