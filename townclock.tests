@@ -100,6 +100,38 @@ test "repeating a lie at once teaches nothing more" {
   expect driver.trim_ppb() == 5000 and driver.lag() == 100s
 }
 
+test "one liar in three can't spoil the next coast" {
+  way = each(-1, 1)
+  gain = way * 600us  // The oscillator is 10 ppm off, which is 864 ms a day.
+  var driver = Driver<3>.new(noon), truth = noon
+
+  // For a day the liar is a second off, which the coarse reference can't rule out. That hides the
+  // drift, and the liar then gives it up 20 ms at a time.
+  for minutes_left in reverse 0..24 * 60 + 50 {
+    truth += 1m
+    driver.tick(1m + gain)
+    lie = way * min(minutes_left * 20ms, 1s)
+    _ = driver.poll([says(truth), Span.around(truth, 1s), says(truth + lie)])
+  }
+
+  // It coasts no worse than if it had learned nothing.
+  error = (driver.now() - truth).abs()
+  driver.tick(24 * 60 * (1m + gain))
+  expect (driver.now() - (truth + 24h)).abs() <= error + 864ms
+}
+
+test "a clock that was set wrong isn't taken for a drifting one, as its reference warms up" {
+  var driver = Driver<1>.new(noon), truth = noon + each(-1s, 1s)
+  for minutes_left in reverse 0..50 {
+    truth += 1m
+    driver.tick(1m)  // The oscillator is perfect.
+    _ = driver.poll([Span.around(truth, minutes_left * 20ms)])
+  }
+
+  // One poll may teach 5 ppm, but nothing here bears that out.
+  expect driver.trim_ppb().abs() <= 5000
+}
+
 test "a refused tick sends nothing" {
   var driver = Driver<1>.new(noon)
   expect driver.tick(-1s) fails :negative
