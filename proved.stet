@@ -95,6 +95,61 @@ pub fn coast(edit driver: Driver<5>, events: [Event]) {
   }
 }
 
+// A tick and the poll after it, with the time that it truly was then.
+pub data Round { counted: Duration, truth: Moment, reports: [Span?; 5] }
+
+// The trims that would cancel an oscillator's drift, as it wanders.
+pub data Wander { low_ppb: Int, high_ppb: Int } where low_ppb <= high_ppb
+
+// Says that the oscillator kept to this range, from a true time until the end of a round.
+spec fn Wander.explains(self, from: Moment, round: Round) -> Bool {
+  counted = round.counted.micros()
+  gained = ((round.truth - from).micros() - counted) * 1_000_000_000
+  counted * @low_ppb <= gained <= counted * @high_ppb
+}
+
+// How far a learned rate is outside this range.
+spec fn Wander.miss(self, trim_ppb: Int) -> Int {
+  max(max(@low_ppb - trim_ppb, trim_ppb - @high_ppb), 0)
+}
+
+// The true time after some rounds.
+spec fn truth_after(true_start: Moment, rounds: [Round], count: Int) -> Moment {
+  if 0 < count <= rounds.size { rounds[count - 1].truth } else { true_start }
+}
+
+// A minority can't teach the clock a wrong rate, and nor can a wrong start. So long as no majority
+// is false, the learned rate never gets further from the oscillator's than it has been, by more
+// than a twentieth of the drift limit. Returns the rate before any one round, and at the end.
+pub fn run_learning(
+  start: Moment,
+  true_start: Moment,
+  settings: Settings,
+  wander: Wander,
+  rounds: [Round],
+  marked_round: Size,
+) -> (Int, Int) {
+  proved require every at, round in rounds {
+    wander.explains(truth_after(true_start, rounds, at), round) and every moment: Moment {
+      if has_majority(round.reports, moment) { has_majority(round.reports, round.truth) }
+    }
+  }
+
+  claim if succeeds {
+    (earlier, last) = result
+    wander.miss(last) <= wander.miss(earlier) + settings.drift_limit * 1000 / 20
+  }
+
+  var driver = Driver<5>.new(start, settings), earlier = driver.trim_ppb()
+  for at, round in rounds {
+    if at == marked_round { earlier = driver.trim_ppb() }
+    driver.tick(round.counted)
+    _ = driver.poll(round.reports)
+  }
+
+  (earlier, driver.trim_ppb())
+}
+
 // The step that the hands should show at a time.
 spec fn step_at(time: Moment, settings: Settings) -> Int {
   time.micros().floor_div(settings.step.micros())
