@@ -11,7 +11,7 @@
 2. The clock never runs faster or slower than its oscillator by more than the limit that I set.
 3. Whenever most of my references are honest, the accepted span contains the true time, and no honest reference is rejected.
 4. The accepted span is the smallest that encloses every moment that a majority supports, and the references that miss it are rejected.
-5. A minority can't steer my clock. With no majority, it coasts.
+5. A minority can't steer my clock, or teach it a rate that's far wrong. With no majority, it coasts.
 6. The hands get exactly the pulses that the reported time calls for, with none lost or doubled.
 7. Memory stays fixed, however long the clock runs.
 
@@ -21,5 +21,6 @@
 - Each poll is judged afresh, so a reference that was rejected counts again the next time. With no majority, nobody is rejected.
 - An error is closed at the full slew limit, which includes the correction for drift.
 - The learned rate stays within `drift_limit`, and one poll changes it by at most a fortieth of that. A correction that's too large for drift to explain teaches nothing. That's one of over four times what `drift_limit` allows since the last correction.
+- The learned rate gets at most a fortieth of `drift_limit` beyond a rate that the references have borne out, which takes two spans that the old rate can't both explain. So coarse references teach slowly: 50 ppm takes hours to learn from spans of ±10 ms, and up to two weeks from spans of ±1 s.
 - The hands show the reported time rounded down to a whole step. After a jam, a single tick sends all the pulses that are owed, so a motor that needs a rest between them answers `:unconfirmed`.
 - Time is UTC, with no leap seconds or summer time.

@@ -62,11 +62,12 @@ Pulses alternate in polarity, and a positive one brings the hands to an even ste
 **The references**
 - The accepted span is the smallest that encloses every moment that more than half of the references support, and exactly those that answered and missed it are rejected.
 - Whenever most references are honest, the span contains the true time, every honest reference is accepted, and the poll doesn't move the estimate further from the true time.
-- A poll with a majority leaves the estimate inside the span, and changes nothing if it was there already. A poll with no majority changes nothing.
+- A poll with a majority leaves the estimate inside the span, and changes neither it nor the learned rate if it was there already. A poll with no majority changes nothing.
 
 **The learned rate**
 - It starts at 0, stays within `drift_limit`, and only changes in a poll.
 - One poll changes it by at most a fortieth of that limit, and only in the direction that the estimate moved. A move of over four times what the limit allows since the last one teaches nothing.
+- A minority can't teach a rate that's far wrong, and nor can a wrong start. So long as most references are honest in every poll that has a majority, the learned rate never gets further from the range that the oscillator wanders in than it has been, by more than a twentieth of `drift_limit` (10 ppm by default).
 
 **The hands**
 - Each pulse is for the step after the last confirmed one, has that step's polarity, and isn't sent before that step's time. A tick that succeeds sends all that are due, but stops at the first that's unconfirmed.
@@ -81,6 +82,7 @@ Pulses alternate in polarity, and a positive one brings the hands to an even ste
 - The sweep, each step of the steering, and the pulses are proved for any number of references. The generic layer that joins them, with its claims on `Driver`, is proved for 1, 3, 5 and 16. The laws about a whole run of calls (proved.stet) are proved for 5.
 - Where the hands really are is proved on a model, src/simulated/scripted_motor.stet. Your motor has to behave as that does: it starts at the time that you gave, ignores a repeated polarity, and never confirms a pulse that it lost.
 - Your motor may allocate, panic or never return. The proofs don't cover what it does.
+- The law on a wrong rate says nothing about a run that has had a false majority. That the rate recovers from one is only tested.
 - The limits on learning would also hold of a driver that learned nothing, and nothing is proved about how close the reported time is to the true time.
 
 ## What's only tested

@@ -118,6 +118,15 @@ spec fn truth_after(true_start: Moment, rounds: [Round], count: Int) -> Moment {
   if 0 < count <= rounds.size { rounds[count - 1].truth } else { true_start }
 }
 
+// Says that the forecast only misses the true time on a side where the confirmed rate may be wrong.
+spec fn has_sound_forecast(driver: Driver<5>, truth: Moment, wander: Wander) -> Bool {
+  (earliest, latest) = driver.exact_forecast()
+  femtos = truth.micros() * 1_000_000_000
+
+  (femtos <= latest or driver.confirmed_ppb() < wander.high_ppb)
+    and (femtos >= earliest or driver.confirmed_ppb() > wander.low_ppb)
+}
+
 // A minority can't teach the clock a wrong rate, and nor can a wrong start. So long as no majority
 // is false, the learned rate never gets further from the oscillator's than it has been, by more
 // than a twentieth of the drift limit. Returns the rate before any one round, and at the end.
@@ -142,6 +151,13 @@ pub fn run_learning(
 
   var driver = Driver<5>.new(start, settings), earlier = driver.trim_ppb()
   for at, round in rounds {
+    invariant driver.drift_limit() == settings.drift_limit
+    invariant has_sound_forecast(driver, truth_after(true_start, rounds, at), wander)
+
+    // So the confirmed rate only moves toward the oscillator's, and the trim stays close to it.
+    invariant wander.miss(driver.confirmed_ppb())
+      <= wander.miss(earlier) + settings.drift_limit * 1000 / 40
+
     if at == marked_round { earlier = driver.trim_ppb() }
     driver.tick(round.counted)
     _ = driver.poll(round.reports)

@@ -13,7 +13,8 @@ import ./src/drift { Drift }
 import ./src/hands { Hands }
 import ./src/marzullo { encloses_majority, has_majority, is_fair, supports }
 import ./src/steering {
-  SteeredClock, chases_estimate, closes_by, follows_span, is_within_limit, runs_at_learned_rate,
+  SteeredClock, chases_estimate, checks_forecast, closes_by, follows_span, is_within_limit,
+  runs_at_learned_rate, runs_forecast,
 }
 
 pub type Span = marzullo.Span
@@ -69,6 +70,7 @@ pub fn Driver.tick<n>(edit self, elapsed: Duration) fails TickError uses Motor {
   claim if succeeds {
     runs_at_learned_rate(old @clock, elapsed, @clock)
       and chases_estimate(old @clock, elapsed, @clock)
+      and runs_forecast(old @clock, elapsed, @clock)
   }
 
   // So if the limit leaves room for the trim, an error closes, and a clock that has none coasts at
@@ -136,6 +138,7 @@ pub fn Driver.poll<n>(edit self, reports: [Span?; n]) -> Agreement<n> {
 
   // A majority always steers. It changes the learned rate by at most a fortieth of the limit.
   claim if result.span is some(span) { follows_span(old @clock, span, @clock) }
+  claim if result.span is some(span) { checks_forecast(old @clock, span, @clock) }
   claim (@trim_ppb() - (old self).trim_ppb()).abs() * 40 <= @clock.drift.limit * 1000
 
   // The reported time doesn't jump.
@@ -143,7 +146,7 @@ pub fn Driver.poll<n>(edit self, reports: [Span?; n]) -> Agreement<n> {
 
   claim identical(@hands, old @hands) and Motor.pulse never called
 
-  // A minority changes nothing.
+  // A poll with no majority changes nothing.
   claim if every moment: Moment { not has_majority(reports, moment) } { identical(self, old self) }
 
   agreement = marzullo.agree(reports)
@@ -183,8 +186,11 @@ pub fn Driver.pulses_owed<n>(self) -> Int {
   @hands.owed(@now())
 }
 
-// These are for claims. The exact time and the estimate of the true time are in femtoseconds.
+// These are for claims. The exact time, the estimate and the forecast are in femtoseconds.
 pub spec fn Driver.exact_time<n>(self) -> Int { @clock.exact_time() }
 pub spec fn Driver.exact_estimate<n>(self) -> Int { @clock.exact_estimate() }
+pub spec fn Driver.exact_forecast<n>(self) -> (Int, Int) { @clock.exact_forecast() }
+pub spec fn Driver.confirmed_ppb<n>(self) -> Int { @clock.drift.confirmed_ppb }
+pub spec fn Driver.drift_limit<n>(self) -> Ppm { @clock.drift.limit }
 pub spec fn Driver.slew_limit<n>(self) -> Ppm { @clock.slew_limit }
 pub spec fn Driver.last_confirmed_step<n>(self) -> Int { @hands.position }

@@ -16,11 +16,21 @@ const corrections_to_limit = 40
 const trim_per_ppb = 1_000_000
 const trim_per_ppm = 1000 * trim_per_ppb
 
+// A correction may be for fresh drift, or for an old error that a wide span was hiding. Liars can
+// choose which, so the trim stays within one poll's teaching of a rate that spans have confirmed.
 pub type Drift {
   pub readonly limit: Ppm,
   pub readonly since_correction: Duration = 0s,
+  pub readonly confirmed_ppb: Int = 0,
   trim: Int = 0,
-} where -limit * trim_per_ppm <= trim <= limit * trim_per_ppm and since_correction >= 0s
+}
+  where -limit * trim_per_ppm <= trim <= limit * trim_per_ppm
+    and since_correction >= 0s
+    and -limit * 1000 <= confirmed_ppb <= limit * 1000
+  claim 40 * (@trim - @confirmed_ppb * 1_000_000).abs() <= @limit * 1_000_000_000
+
+// What a span shows about the confirmed rate.
+pub type Finding = fits | too_slow | too_fast
 
 // `limit` is the most that the oscillator may be off by.
 pub fn Drift.new(limit: Ppm) -> Drift {
@@ -45,6 +55,15 @@ pub fn Drift.advance(edit self, elapsed: Duration) {
   claim identical(self, Drift { ..old self, since_correction: old @since_correction + elapsed })
 
   @since_correction += elapsed
+}
+
+// Confirms the trim, if it's on the side of the confirmed rate that the finding points to.
+pub fn Drift.confirm(edit self, finding: Finding) {
+  @confirmed_ppb = match finding {
+    :fits => @confirmed_ppb
+    :too_slow => max(@confirmed_ppb, @trim_ppb())
+    :too_fast => min(@confirmed_ppb, @trim_ppb())
+  }
 }
 
 // Says that a correction of `femtos` femtoseconds taught no more than it should. The numbers are
@@ -77,7 +96,10 @@ pub fn Drift.learn(edit self, femtos: i128) {
     change = femtos * trim_per_ppb / (@since_correction + settling_time).micros()
     bound = @limit * trim_per_ppm
     largest_change = bound / corrections_to_limit
-    @trim = (@trim + Int(change.clamp(-largest_change, largest_change))).clamp(-bound, bound)
+    confirmed = @confirmed_ppb * trim_per_ppb
+    @trim = (@trim + Int(change.clamp(-largest_change, largest_change)))
+      .clamp(confirmed - largest_change, confirmed + largest_change)
+      .clamp(-bound, bound)
   }
 
   @since_correction = 0s

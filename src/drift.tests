@@ -44,10 +44,28 @@ test "a correction that teaches nothing still starts the time again" {
   expect drift.trim_ppb() == 0
 }
 
+test "the trim goes no further until a finding bears it out, and then it can't go far back" {
+  (way, ahead, back) =
+    each((1, Finding.too_slow, Finding.too_fast), (-1, Finding.too_fast, Finding.too_slow))
+  var drift = Drift.new(200)
+  for finding in [:fits, :fits, back] {
+    drift.confirm(finding)
+    drift.correct(1h, way * 1s)
+    expect drift.trim_ppb() == way * 5000 and drift.confirmed_ppb == 0
+  }
+
+  drift.confirm(ahead)
+  for _ in 0..3 { drift.correct(1h, way * 1s) }
+  expect drift.trim_ppb() == way * 10_000
+  for _ in 0..5 { drift.correct(1h, way * -1s) }
+  expect drift.trim_ppb() == 0
+}
+
 test "forty corrections take the trim to either limit, and no more take it further" {
-  way = each(-1, 1)
+  (way, finding) = each((1, Finding.too_slow), (-1, Finding.too_fast))
   var drift = Drift.new(200)
   for count in 1..=50 {
+    drift.confirm(finding)
     drift.correct(1h, way * 1s)
     expect drift.trim_ppb() == way * min(count, 40) * 5000
   }

@@ -2,7 +2,7 @@
 // true time, which a poll may move at once, and the reported time, which chases the estimate at a
 // limited rate.
 
-import ./drift { Drift, Ppm, learns_cautiously }
+import ./drift { Drift, Finding, Ppm, learns_cautiously }
 import ./marzullo { Span }
 
 // Times are kept in femtoseconds since 1970. A microsecond at a rate in parts per billion is a
@@ -28,6 +28,30 @@ pub type SteeredClock {
   pub readonly drift: Drift,
   reported: Femtos,
   estimate: Femtos,
+  forecast: Forecast = Forecast { earliest: -last_femto, latest: last_femto },
+}
+
+// Where the true time would be by now, going by the spans so far, if the confirmed rate were right.
+// An honest span can only miss it if that rate is wrong, however liars have stretched the span.
+type Forecast { earliest: Femtos, latest: Femtos }
+
+fn Forecast.advance(edit self, femtos: i128) {
+  require 0 <= femtos <= 4 * last_femto
+
+  @earliest = min(@earliest + femtos, last_femto)
+  @latest = min(@latest + femtos, last_femto)
+}
+
+// Narrows the forecast to its overlap with a span, or starts again from a span that misses it.
+fn Forecast.check(edit self, earliest: Femtos, latest: Femtos) -> Finding {
+  if earliest <= @latest and latest >= @earliest {
+    self = Forecast { earliest: max(@earliest, earliest), latest: min(@latest, latest) }
+    return :fits
+  }
+
+  finding: Finding = if earliest > @latest { :too_slow } else { :too_fast }
+  self = Forecast { earliest, latest }
+  finding
 }
 
 pub fn SteeredClock.new(start: Moment, slew_limit: Ppm, drift_limit: Ppm) -> SteeredClock {
@@ -98,7 +122,7 @@ pub spec fn closes_by(before: Int, femtos: Int, after: Int) -> Bool {
   min(before + femtos, 0) <= after <= max(before - femtos, 0)
 }
 
-// Says that the estimate is now inside the span, that nothing changed if it already was, and that
+// Says that the estimate is now inside the span, that it didn't move if it already was, and that
 // the rate learned no more than it should from the move.
 pub spec fn follows_span(before: SteeredClock, span: Span, after: SteeredClock) -> Bool {
   earliest = span.earliest.micros() * 1_000_000_000
@@ -106,11 +130,44 @@ pub spec fn follows_span(before: SteeredClock, span: Span, after: SteeredClock) 
 
   earliest <= after.estimate <= latest
     and learns_cautiously(before.drift, after.estimate - before.estimate, after.drift)
+    and after.drift.limit == before.drift.limit
     and if earliest <= before.estimate <= latest {
-      identical(after, before)
+      after.estimate == before.estimate
+        and after.drift.since_correction == before.drift.since_correction
     } else {
-      after.drift.since_correction == 0s and after.drift.limit == before.drift.limit
+      after.drift.since_correction == 0s
     }
+}
+
+// The ends of the forecast, in femtoseconds.
+pub spec fn SteeredClock.exact_forecast(self) -> (Int, Int) {
+  (@forecast.earliest, @forecast.latest)
+}
+
+// Says that the forecast ran at the confirmed rate, or to the end of time.
+pub spec fn runs_forecast(before: SteeredClock, elapsed: Duration, after: SteeredClock) -> Bool {
+  femtos = elapsed.micros() * (1_000_000_000 + before.drift.confirmed_ppb)
+
+  after.forecast.earliest == min(before.forecast.earliest + femtos, last_femto)
+    and after.forecast.latest == min(before.forecast.latest + femtos, last_femto)
+    and after.drift.confirmed_ppb == before.drift.confirmed_ppb
+}
+
+// Says that the confirmed rate only moved if the span missed the forecast on that side, and by at
+// most a fortieth of the limit. Each end of the forecast is as it was, with the same rate, or else
+// leaves out none of the span.
+pub spec fn checks_forecast(before: SteeredClock, span: Span, after: SteeredClock) -> Bool {
+  earliest = span.earliest.micros() * 1_000_000_000
+  latest = span.latest.micros() * 1_000_000_000
+  change = after.drift.confirmed_ppb - before.drift.confirmed_ppb
+
+  40 * change.abs() <= before.drift.limit * 1000
+    and (change <= 0 or earliest > before.forecast.latest)
+    and (change >= 0 or latest < before.forecast.earliest)
+    and (after.forecast.earliest <= earliest
+      or (change == 0 and after.forecast.earliest == before.forecast.earliest))
+    and (after.forecast.latest >= latest
+      or (change == 0 and after.forecast.latest == before.forecast.latest))
 }
 
 // Returns how far the reported time is behind the estimate, which is negative if it's ahead.
@@ -132,6 +189,8 @@ pub fn SteeredClock.advance(edit self, elapsed: Duration) fails TickError {
     runs_at_learned_rate(old self, elapsed, self) and chases_estimate(old self, elapsed, self)
   }
 
+  claim if succeeds { runs_forecast(old self, elapsed, self) }
+
   // A tick is only refused if it's negative, or could reach the end of time at double speed.
   claim if elapsed < 0s { fails }
   claim if elapsed >= 0s and (old self).now().micros() + 2 * elapsed.micros() < 1 << 59 { succeeds }
@@ -147,6 +206,7 @@ pub fn SteeredClock.advance(edit self, elapsed: Duration) fails TickError {
 
   @reported = reported
   @drift.advance(elapsed)
+  @forecast.advance(micros * (femtos_per_micro + @drift.confirmed_ppb))
 
   // A lying majority can put the estimate at the end of time, and that mustn't stop the clock.
   @estimate = min(estimate, last_femto)
@@ -156,7 +216,7 @@ pub fn SteeredClock.advance(edit self, elapsed: Duration) fails TickError {
 pub fn SteeredClock.steer(edit self, span: Span) {
   require span.earliest <= span.latest
   claim @exact_time() == (old self).exact_time() and @slew_limit == old @slew_limit
-  claim follows_span(old self, span, self)
+  claim follows_span(old self, span, self) and checks_forecast(old self, span, self)
 
   // Wherever in the span the true time is, the estimate ends up no further from it than it was, and
   // within the span's width of it.
@@ -167,7 +227,11 @@ pub fn SteeredClock.steer(edit self, span: Span) {
     }
   }
 
-  estimate = corrected(@estimate, to_femtos(span.earliest), to_femtos(span.latest))
+  earliest = to_femtos(span.earliest)
+  latest = to_femtos(span.latest)
+  @drift.confirm(@forecast.check(earliest, latest))
+
+  estimate = corrected(@estimate, earliest, latest)
   @drift.learn(estimate - @estimate)
   @estimate = estimate
 }

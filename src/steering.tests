@@ -89,6 +89,35 @@ test "after half a day of polls, a day of coasting is within 10 ms" {
   expect (clock.now() - (truth + 24h)).abs() < 10ms
 }
 
+test "a coarse reference teaches the rate too, as the drift crosses its span" {
+  way = each(-1, 1)
+  var clock = clock_at(noon), truth = noon
+  for _ in 0..14 * 24 * 60 {
+    truth += 1m
+    clock.advance(1m + way * 53 * 60us)
+    clock.steer(Span.around(truth, 1s))
+  }
+
+  expect (clock.trim_ppb() + way * 53_000).abs() < 10
+}
+
+test "a vague first span, or a false one, doesn't hold up the learning" {
+  var clock = clock_at(noon), truth = noon
+  clock.steer(each(Span.around(noon, 1h), Span.around(noon + 1h, 0s), Span.around(noon - 1h, 0s)))
+  follow(edit clock, edit truth, 50, 1m, 12h)
+  expect (clock.trim_ppb() + 50_000).abs() < 10
+}
+
+test "a rate that a false majority taught is unlearned" {
+  way = each(-1, 1)
+  var clock = clock_at(noon), lie = noon, truth = noon + 12h + way * 6480ms
+  follow(edit clock, edit lie, way * 150, 1m, 12h)
+  expect way * clock.trim_ppb() < -149_000
+
+  follow(edit clock, edit truth, 0, 1m, 12h)
+  expect clock.trim_ppb().abs() < 10
+}
+
 test "a clock that was set wrong isn't taken for a drifting one" {
   var clock = clock_at(noon - 5m), truth = noon
   follow(edit clock, edit truth, 0, 1m, 1h)
