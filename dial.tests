@@ -1,3 +1,5 @@
+import ./townclock { Driver, Settings }
+
 const noon = Moment.from_seconds(1_800_014_400)
 
 // Other tests rely on these faults. With no lost confirmations, they couldn't meet a doubled pulse.
@@ -36,4 +38,11 @@ fn outcomes(seed: Int) -> List<Outcome> {
 
 test "the seed chooses the faults" {
   expect outcomes(1) == outcomes(1) and outcomes(1) != outcomes(2)
+}
+
+test "hands that start at the first Moment lose no step" {
+  first = Moment.epoch() - Duration.from_seconds(Int.max_value())
+  var dial = Dial.new(first, 1h), driver = Driver<1>.new(first, Settings { step: 1h })
+  with Motor = edit dial { driver.tick(2h) }
+  expect dial.shows == driver.now().round_down(1h) and dial.steps_taken == 2
 }
