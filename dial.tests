@@ -46,3 +46,18 @@ test "hands that start at the first Moment lose no step" {
   with Motor = edit dial { driver.tick(2h) }
   expect dial.shows == driver.now().round_down(1h) and dial.steps_taken == 2
 }
+
+type Steps = Int where 0 <= it <= 5
+
+test "any dial shows the reported time, rounded down" (start: Moment, step: Step, steps: Steps) {
+  var dial = Dial.new(start, step), driver = Driver<1>.new(start, Settings { step })
+  expect dial.shows == start.round_down(step)
+  for _ in 0..steps {
+    // A tick stops short at the last Moment.
+    with Motor = edit dial { driver.tick(driver.now() + step - driver.now()) }
+    expect dial.shows == driver.now().round_down(step)
+  }
+
+  expect dial.steps_taken
+    == driver.now().micros().floor_div(step.micros()) - start.micros().floor_div(step.micros())
+}
