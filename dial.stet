@@ -12,16 +12,16 @@ pub type Dial {
   // The chance that a pulse is unconfirmed. About half of those move the hands even so.
   pub fault_chance: F64 = 0.0,
   step: Step,
+  position: Int,  // In steps since 1970. `shows` can't hold a step that's before the first Moment.
   last_polarity: Polarity,
   rng: random.Rng,
 }
 
 // Returns hands that were set to `start`, rounded down to a whole step.
 pub fn Dial.new(start: Moment, step: Step, seed: Int = 0) -> Dial {
-  shows = start.round_down(step)
-  is_even = (shows - Moment.epoch()) / step % 2 == 0
-  last_polarity: Polarity = if is_even { :positive } else { :negative }
-  Dial { shows, step, last_polarity, rng: random.new(seed) }
+  position = start.micros().floor_div(step.micros())
+  last_polarity: Polarity = if position % 2 == 0 { :positive } else { :negative }
+  Dial { shows: start.round_down(step), step, position, last_polarity, rng: random.new(seed) }
 }
 
 pub Dial is Motor {
@@ -30,7 +30,8 @@ pub Dial is Motor {
     is_lost = is_faulty and @rng.chance(0.5)
     if polarity != @last_polarity and not is_lost {
       @last_polarity = polarity
-      @shows += @step
+      @position += 1
+      @shows = Moment.epoch() + @position * @step
       @steps_taken += 1
     }
 
