@@ -76,10 +76,10 @@ Pulses alternate in polarity, and a positive one brings the hands to an even ste
 
 **Memory and panics**
 - Starting a driver, polling and ticking allocate nothing, even when pulses are sent. The compiler checks this.
-- Every poll and tick ends, and no index or sum in the driver can go out of range.
+- Every poll and tick ends, and no call on a driver can panic, whatever the references report.
 
 ## Where the proofs stop
-- The sweep, each step of the steering, and the pulses are proved for any number of references. The generic layer that joins them, with its claims on `Driver`, is proved for 1, 3, 5 and 16. The laws about a whole run of calls (proved.stet) are proved for 5.
+- The sweep, each step of the steering, and the pulses are proved for any number of references. The generic layer that joins them, with its claims on `Driver`, is proved for 1, 3, 5 and 16, and that it can't panic for 1, 3 and 16. The laws about a whole run of calls (proved.stet) are proved for 5.
 - Where the hands really are is proved on a model, src/simulated/scripted_motor.stet. Your motor has to behave as that does: it starts at the time that you gave, ignores a repeated polarity, and never confirms a pulse that it lost.
 - Your motor may allocate, panic or never return. The proofs don't cover what it does.
 - The law on a wrong rate says nothing about a run that has had a false majority. That the rate recovers from one is only tested.

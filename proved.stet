@@ -1,7 +1,7 @@
 // Laws about a whole run of calls. This file is only here for its proofs, and users can't import
 // it.
 
-import ./motor { Motor }
+import ./motor { Motor, Outcome, Polarity }
 import ./src/marzullo { has_majority }
 import ./src/steering { closes_by }
 import ./src/simulated/scripted_motor { ScriptedMotor }
@@ -202,4 +202,29 @@ pub fn run_hands(
   }
 
   driver
+}
+
+// A motor that gives every pulse the same answer, and can't panic.
+pub data SteadyMotor { outcome: Outcome }
+
+SteadyMotor is Motor {
+  fn pulse(self, _polarity: Polarity) -> Outcome { @outcome }
+}
+
+// No start, tick or report can crash a driver, whatever state it's in. This is generic so that the
+// claims on `new` and `tick` are proved for more numbers of references than the laws above use.
+pub fn make_each_call<n>(
+  edit driver: Driver<n>,
+  start: Moment,
+  settings: Settings,
+  elapsed: Duration,
+  reports: [Span?; n],
+  motor: SteadyMotor,
+) {
+  claim never panics
+
+  _ = Driver<n>.new(start, settings)
+  _ = (driver.now(), driver.lag(), driver.trim_ppb(), driver.pulses_owed())
+  _ = driver.poll(reports)
+  with Motor = motor { driver.tick(elapsed) }
 }
