@@ -89,9 +89,8 @@ Pulses alternate in polarity, and a positive one brings the hands to an even ste
 - How much a correction teaches, and that the drift is learned well enough to coast on.
 - Where inside the span a corrected estimate lands, and the default settings.
 - Accuracy. In each of six simulated years (test/year.stet), the clock is within 50 ms for over 95% of the time, and after the first day it's never 3 seconds off. A majority that tells the same lie is believed.
+- Speed. Each of those years has to take under ten seconds.
 - The simulated town and dial, including that they really have each fault that the other tests rely on.
-
-The demo's speed was only measured by hand.
 
 ## What's checked at run time
 Unless your own program proves them, a limit outside 0 to 1,000,000 ppm or a step that isn't positive panics where you build the `Settings`, and a negative time panics in `Town.wait`.

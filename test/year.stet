@@ -15,6 +15,8 @@ Broken is Shown {
   fn text(self) -> Text { "at {@at}, it wasn't true that {@rule}" }
 }
 
+data TooSlow { took: Duration }
+
 fn confirm(rule: Str, holds: Bool, town: Town<5>) {
   if not holds { fail Broken { rule, at: town.true_time } }
 }
@@ -81,5 +83,13 @@ fn run_year(seed: Int) {
 }
 
 fn main() {
-  for seed in 0..6 { run_year(seed) }
+  for seed in 0..6 {
+    began = Clock.monotonic()
+    run_year(seed)
+
+    // The spec asks for seconds. It takes a small part of one, which leaves room for a busy
+    // machine.
+    took = Clock.monotonic() - began
+    if took > 10s { fail TooSlow { took } }
+  }
 }
