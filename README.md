@@ -44,7 +44,7 @@ fn main() {
 
 `Settings` has `slew_limit` (1000 ppm, or 3.6 seconds an hour), `drift_limit` (200 ppm) and `step` (one minute). The reported time never jumps, so start it roughly right: by default, an error of a minute takes 17 hours to close.
 
-Pulses alternate in polarity, and a positive one brings the hands to an even step, counted from 1970. **Your motor has to ignore a pulse of the same polarity as the last one that moved it,** as a tower clock's does. Then it can answer `:unconfirmed` whenever it's busy or unsure, and the next tick repeats that pulse.
+Pulses alternate in polarity, and a positive one brings the hands to an even step, counted from 1970. **Your motor has to ignore a pulse of the same polarity as the last one that moved it,** as a tower clock's does. Then it can answer `:unconfirmed` whenever it's busy or unsure, and the next tick repeats that pulse. Tick only one driver for each motor: a copy keeps its own count of the steps, and would send them again.
 
 ## The demo
 `townclock/simulation` has a town with a wandering oscillator and references that go silent, stick, creep, conspire and report nonsense. `townclock/dial` has simulated hands. demo/main.stet runs a year of them, polling five references every minute, in about a tenth of a second:
@@ -80,15 +80,15 @@ Pulses alternate in polarity, and a positive one brings the hands to an even ste
 
 ## Where the proofs stop
 - The sweep, each step of the steering, and the pulses are proved for any number of references. The generic layer that joins them, with its claims on `Driver`, is proved for 1, 3, 5 and 16, and that it can't panic for 1, 3 and 16. The laws about a whole run of calls (proved.stet) are proved for 5.
-- Where the hands really are is proved on a model, src/simulated/scripted_motor.stet. Your motor has to behave as that does: it starts at the time that you gave, ignores a repeated polarity, and never confirms a pulse that it lost.
+- Where the hands really are is proved on a model, src/simulated/scripted_motor.stet. Your motor has to behave as that does: it starts at the time that you gave, ignores a repeated polarity, never acts on a pulse after it has answered, and never confirms a pulse that it lost.
 - Your motor may allocate, panic or never return. The proofs don't cover what it does.
 - The law on a wrong rate says nothing about a run that has had a false majority. That the rate recovers from one is only tested.
 - The limits on learning would also hold of a driver that learned nothing, and nothing is proved about how close the reported time is to the true time.
 
 ## What's only tested
-- How much a correction teaches, and that the drift is learned well enough to coast on.
+- How much a correction teaches, and that the drift is learned well enough to coast on. A minority that keeps the span wide can delay that.
 - Where inside the span a corrected estimate lands, and the default settings.
-- Accuracy. In each of six simulated years (test/year.stet), the clock is within 50 ms for over 95% of the time, and after the first day it's never 3 seconds off. A majority that tells the same lie is believed.
+- Accuracy. In each of six simulated years (test/year.stet), the clock is within 50 ms for over 95% of the time, and after the first day it's never 3 seconds off. That's no bound on other years, since a majority that tells the same lie is believed.
 - Speed. Each of those years has to take under ten seconds.
 - The simulated town and dial, including that they really have each fault that the other tests rely on.
 
