@@ -120,6 +120,19 @@ test "one liar in three can't spoil the next coast" {
   expect (driver.now() - (truth + 24h)).abs() <= error + 864ms
 }
 
+test "one liar in five can't teach a wrong rate while two references are silent" {
+  way = each(-1, 1)
+  var driver = Driver<5>.new(noon)
+  for round in 1..=50 {
+    truth = noon + round * 1m
+    driver.tick(1m)  // The oscillator is perfect.
+    coarse: Span? = Span.around(truth, 1s)
+    lie = Span.around(truth + way * round * 20ms, 0s)
+    expect driver.poll([none, none, coarse, coarse, lie]).span == lie
+    expect driver.trim_ppb().abs() <= 10_000
+  }
+}
+
 test "a clock that was set wrong isn't taken for a drifting one, as its reference warms up" {
   var driver = Driver<1>.new(noon), truth = noon + each(-1s, 1s)
   for minutes_left in reverse 0..50 {
