@@ -2,7 +2,7 @@
 // it.
 
 import ./motor { Motor, Outcome, Polarity }
-import ./src/marzullo { has_majority }
+import ./src/marzullo { has_majority, is_plausible }
 import ./src/steering { closes_by }
 import ./src/simulated/scripted_motor { ScriptedMotor }
 import ./townclock { Driver, Settings, Span }
@@ -127,9 +127,10 @@ spec fn has_sound_forecast(driver: Driver<5>, truth: Moment, wander: Wander) -> 
     and (femtos >= earliest or driver.confirmed_ppb() > wander.low_ppb)
 }
 
-// A minority can't teach the clock a wrong rate, and nor can a wrong start. So long as no majority
-// is false, the learned rate never gets further from the oscillator's than it has been, by more
-// than a twentieth of the drift limit. Returns the rate before any one round, and at the end.
+// A minority can't teach the clock a wrong rate, and nor can a wrong start. So long as fewer than
+// half of the references lie in each poll that has a majority, however many others are silent, the
+// learned rate never gets further from the oscillator's than it has been, by more than a twentieth
+// of the drift limit. Returns the rate before any one round, and at the end.
 pub fn run_learning(
   start: Moment,
   true_start: Moment,
@@ -140,7 +141,7 @@ pub fn run_learning(
 ) -> (Int, Int) {
   proved require every at, round in rounds {
     wander.explains(truth_after(true_start, rounds, at), round) and every moment: Moment {
-      if has_majority(round.reports, moment) { has_majority(round.reports, round.truth) }
+      if has_majority(round.reports, moment) { is_plausible(round.reports, round.truth) }
     }
   }
 

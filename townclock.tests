@@ -133,6 +133,39 @@ test "one liar in five can't teach a wrong rate while two references are silent"
   }
 }
 
+// For some minutes, a minority creeps away from the true time, and some of the rest are silent.
+data Spell { minutes: u8, liars: u8, creep: i8, silent: u8, honest_error: u16 }
+
+fn expect_no_wrong_rate<n>(spells: [Spell]) {
+  var driver = Driver<n>.new(noon), truth = noon, lie = 0s
+  for spell in spells {
+    liars = Int(spell.liars) % n.ceil_div(2)
+    silent = Int(spell.silent) % (n - liars + 1)
+    for _ in 0..spell.minutes {
+      truth += 1m
+      lie += Int(spell.creep) * 250us
+      driver.tick(1m)  // The oscillator is perfect.
+
+      var reports: [Span?; n] = [none; n]
+      for i in 0..liars { reports[i] = Span.around(truth + lie, 0s) }
+      for i in liars + silent..n {
+        reports[i] = Span.around(truth, Int(spell.honest_error) * 1ms)
+      }
+
+      _ = driver.poll(reports)
+      expect driver.trim_ppb().abs() <= 10_000
+    }
+  }
+}
+
+// The law in proved.stet is only for five references.
+test "no minority teaches a wrong rate, however many are silent" (spells: [Spell; 4]) {
+  expect_no_wrong_rate<3>(spells)
+  expect_no_wrong_rate<4>(spells)
+  expect_no_wrong_rate<6>(spells)
+  expect_no_wrong_rate<7>(spells)
+}
+
 test "a clock that was set wrong isn't taken for a drifting one, as its reference warms up" {
   var driver = Driver<1>.new(noon), truth = noon + each(-1s, 1s)
   for minutes_left in reverse 0..50 {

@@ -36,6 +36,12 @@ pub spec fn has_majority(reports: [Span?], moment: Moment) -> Bool {
   2 * reports.count(report => supports(report, moment)) > reports.size
 }
 
+// Says that fewer than half of the references would be lying if this were the true time. Silence
+// isn't a lie.
+pub spec fn is_plausible(reports: [Span?], moment: Moment) -> Bool {
+  2 * reports.count(report => report is not none and not supports(report, moment)) < reports.size
+}
+
 // Says that the span has every moment with a majority, and that no smaller span would.
 pub spec fn encloses_majority(span: Span?, reports: [Span?]) -> Bool {
   (every moment: Moment {
