@@ -44,6 +44,8 @@ fn main() {
 
 `Settings` has `slew_limit` (1000 ppm, or 3.6 seconds an hour), `drift_limit` (200 ppm) and `step` (one minute). The reported time never jumps, so start it roughly right: by default, an error of a minute takes 17 hours to close.
 
+A majority is of all the references, silent ones included. While some are silent, a liar can complete one, and so move the time anywhere within what the honest reports allow: with two of five silent and two good to ±1 s, the fifth can put the clock a second off. It can't teach a rate that's far wrong. The price is that the rate is learned more slowly when some are silent and the rest are coarse or disagree.
+
 Pulses alternate in polarity, and a positive one brings the hands to an even step, counted from 1970. **Your motor has to ignore a pulse of the same polarity as the last one that moved it,** as a tower clock's does. Then it can answer `:unconfirmed` whenever it's busy or unsure, and the next tick repeats that pulse. Tick only one driver for each motor: a copy keeps its own count of the steps, and would send them again.
 
 ## The demo
@@ -67,7 +69,7 @@ Pulses alternate in polarity, and a positive one brings the hands to an even ste
 **The learned rate**
 - It starts at 0, stays within `drift_limit`, and only changes in a poll.
 - One poll changes it by at most a fortieth of that limit, and only in the direction that the estimate moved. A move of over four times what the limit allows since the last one teaches nothing.
-- A minority can't teach a rate that's far wrong, and nor can a wrong start. So long as most references are honest in every poll that has a majority, the learned rate never gets further from the range that the oscillator wanders in than it has been, by more than a twentieth of `drift_limit` (10 ppm by default).
+- A minority can't teach a rate that's far wrong, and nor can a wrong start. So long as, in every poll that has a majority, fewer than half of all the references give a report that misses the true time, however many of the rest are silent, the learned rate never gets further from the range that the oscillator wanders in than it has been, by more than a twentieth of `drift_limit` (10 ppm by default).
 
 **The hands**
 - Each pulse is for the step after the last confirmed one, has that step's polarity, and isn't sent before that step's time. A tick that succeeds sends all that are due, but stops at the first that's unconfirmed.
@@ -82,11 +84,11 @@ Pulses alternate in polarity, and a positive one brings the hands to an even ste
 - The sweep, each step of the steering, and the pulses are proved for any number of references. The generic layer that joins them, with its claims on `Driver`, is proved for 1, 3, 5 and 16, and that it can't panic for 1, 3 and 16. The laws about a whole run of calls (proved.stet) are proved for 5.
 - Where the hands really are is proved on a model, src/simulated/scripted_motor.stet. Your motor has to behave as that does: it starts at the time that you gave, ignores a repeated polarity, never acts on a pulse after it has answered, and never confirms a pulse that it lost.
 - Your motor may allocate, panic or never return. The proofs don't cover what it does.
-- The law on a wrong rate says nothing about a run that has had a false majority. That the rate recovers from one is only tested.
+- The law on a wrong rate says nothing about a run in which half or more of the references lied in a poll that had a majority. That the rate recovers from that is only tested.
 - The limits on learning would also hold of a driver that learned nothing, and nothing is proved about how close the reported time is to the true time.
 
 ## What's only tested
-- How much a correction teaches, and that the drift is learned well enough to coast on. A minority that keeps the span wide can delay that.
+- How much a correction teaches, and that the drift is learned well enough to coast on, by three good references in five as well as by all five. A minority that keeps the span wide can delay that, and while others are silent it can do so by one wide report.
 - Where inside the span a corrected estimate lands, and the default settings.
 - Accuracy. In each of six simulated years (test/year.stet), the clock is within 50 ms for over 95% of the time, and after the first day it's never 3 seconds off. That's no bound on other years, since a majority that tells the same lie is believed.
 - Speed. Each of those years has to take under ten seconds.

@@ -11,7 +11,7 @@ must only panic explicitly
 import ./motor { Motor, Step }
 import ./src/drift { Drift }
 import ./src/hands { Hands }
-import ./src/marzullo { encloses_majority, has_majority, is_fair, supports }
+import ./src/marzullo { encloses_majority, has_majority, is_fair, is_plausible, supports }
 import ./src/steering {
   SteeredClock, chases_estimate, checks_forecast, closes_by, follows_span, is_within_limit,
   runs_at_learned_rate, runs_forecast,
@@ -138,8 +138,14 @@ pub fn Driver.poll<n>(edit self, reports: [Span?; n]) -> Agreement<n> {
 
   // A majority always steers. It changes the learned rate by at most a fortieth of the limit.
   claim if result.span is some(span) { follows_span(old @clock, span, @clock) }
-  claim if result.span is some(span) { checks_forecast(old @clock, span, @clock) }
   claim (@trim_ppb() - (old self).trim_ppb()).abs() * 40 <= @clock.drift.limit * 1000
+
+  // What it confirms about the rate is right for any true time at which the liars are a minority.
+  claim every truth: Moment {
+    if result.span is not none and is_plausible(reports, truth) {
+      checks_forecast(old @clock, Span { earliest: truth, latest: truth }, @clock)
+    }
+  }
 
   // The reported time doesn't jump.
   claim @exact_time() == (old self).exact_time() and @slew_limit() == (old self).slew_limit()
@@ -150,7 +156,7 @@ pub fn Driver.poll<n>(edit self, reports: [Span?; n]) -> Agreement<n> {
   claim if every moment: Moment { not has_majority(reports, moment) } { identical(self, old self) }
 
   agreement = marzullo.agree(reports)
-  if agreement.span is some(span) { @clock.steer(span) }
+  if agreement.span is some(span) { @clock.steer(span, marzullo.plausible_span(reports, span)) }
   agreement
 }
 

@@ -133,6 +133,40 @@ test "one liar in five can't teach a wrong rate while two references are silent"
   }
 }
 
+test "three good references in five teach the rate just as five do" {
+  var driver = Driver<5>.new(noon), full = Driver<5>.new(noon)
+  others = each([none, none], [none, says(noon - 1h)], [says(noon - 1h), says(noon - 1h)])
+  for round in 1..=1440 {
+    report = says(noon + round * 1m)
+    driver.tick(1m + 3ms)
+    _ = driver.poll([report, report, report, others[0], others[1]])
+
+    with Motor = Dial.new(full.now(), 1m) { full.tick(1m + 3ms) }
+    _ = full.poll([report; 5])
+    expect driver.trim_ppb() == full.trim_ppb()
+  }
+
+  expect (driver.trim_ppb() + 50_000).abs() <= 100
+}
+
+test "three references that differ, or are coarse, still teach the rate" {
+  (offset, error, days) = each((8ms, 10ms, 1), (0s, 1s, 14))
+  var driver = Driver<5>.new(noon)
+  for round in 1..=days * 1440 {
+    truth = noon + round * 1m
+    driver.tick(1m + 3ms)
+    _ = driver.poll([
+      says(truth - offset),
+      says(truth + offset),
+      Span.around(truth, error),
+      none,
+      none,
+    ])
+  }
+
+  expect (driver.trim_ppb() + 50_000).abs() <= 100
+}
+
 // For some minutes, a minority creeps away from the true time, and some of the rest are silent.
 data Spell { minutes: u8, liars: u8, creep: i8, silent: u8, honest_error: u16 }
 

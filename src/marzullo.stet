@@ -52,6 +52,15 @@ pub spec fn encloses_majority(span: Span?, reports: [Span?]) -> Bool {
     }
 }
 
+// Says that the span has every plausible moment, and that no smaller span would.
+pub spec fn encloses_plausible(span: Span, reports: [Span?]) -> Bool {
+  (every moment: Moment {
+    if is_plausible(reports, moment) { supports(span, moment) }
+  })
+    and is_plausible(reports, span.earliest)
+    and is_plausible(reports, span.latest)
+}
+
 // What a poll made of one reference.
 pub type Verdict =
   | accepted   // Its report overlaps the agreed span.
@@ -80,12 +89,43 @@ pub fn agree<n>(reports: [Span?; n]) -> Agreement<n> {
   claim every i in 0..n { is_fair(result.verdicts[i], reports[i], result.span) }
 
   var starts = [Moment.epoch(); n], ends = [Moment.epoch(); n]
-  span = majority_span(reports, edit starts, edit ends)
+  span = supported_span(reports, n / 2 + 1, edit starts, edit ends)
 
   var verdicts = [Verdict.silent; n]
   for i, report in reports { verdicts[i] = judge(report, span) }
 
   Agreement { span, verdicts }
+}
+
+// Finds the smallest span that has the true time whenever fewer than half of the references lie.
+// That's the agreed span if they all answered. If some are silent it may be wider, since a liar may
+// then have completed the majority.
+pub fn plausible_span<n>(reports: [Span?; n], agreed: Span) -> Span {
+  proved require encloses_majority(agreed, reports)
+  claim encloses_plausible(result, reports)
+
+  var starts = [Moment.epoch(); n], ends = [Moment.epoch(); n]
+  widen_for_silence(reports, agreed, edit starts, edit ends)
+}
+
+// This takes slices, so that it's proved for any number of references.
+fn widen_for_silence(
+  reports: [Span?],
+  agreed: Span,
+  edit starts: [Moment],
+  edit ends: [Moment],
+) -> Span {
+  require starts.size == reports.size, ends.size == reports.size
+  proved require encloses_majority(agreed, reports)
+  claim encloses_plausible(result, reports)
+
+  proof each_is_counted_once(reports)
+  silent = reports.count(report => report is none)
+  if silent == 0 { return agreed }
+
+  // A silent reference might have supported any moment.
+  quorum = reports.size / 2 + 1 - silent
+  supported_span(reports, quorum, edit starts, edit ends) else panic("a majority is a quorum")
 }
 
 fn judge(report: Span?, agreed: Span?) -> Verdict {
@@ -96,10 +136,22 @@ fn judge(report: Span?, agreed: Span?) -> Verdict {
   if reported.overlaps(span) { :accepted } else { :rejected }
 }
 
-// `starts` and `ends` are room to work in, so that nothing is allocated.
-fn majority_span(reports: [Span?], edit starts: [Moment], edit ends: [Moment]) -> Span? {
-  require starts.size == reports.size, ends.size == reports.size
-  claim encloses_majority(result, reports)
+// Finds the smallest span that encloses every moment that `quorum` references support. `starts` and
+// `ends` are room to work in, so that nothing is allocated.
+fn supported_span(
+  reports: [Span?],
+  quorum: Size,
+  edit starts: [Moment],
+  edit ends: [Moment],
+) -> Span? {
+  require starts.size == reports.size, ends.size == reports.size, quorum > 0
+  claim every moment: Moment {
+    if votes(reports, moment) >= quorum { supports(result, moment) }
+  }
+
+  claim if result is some(span) {
+    votes(reports, span.earliest) >= quorum and votes(reports, span.latest) >= quorum
+  }
 
   // An empty span is left out, since its early end would cancel another reference's vote.
   var count = 0
@@ -117,7 +169,7 @@ fn majority_span(reports: [Span?], edit starts: [Moment], edit ends: [Moment]) -
     }
   }
 
-  sweep(starts[..count], ends[..count], reports.size / 2 + 1)
+  sweep(starts[..count], ends[..count], quorum)
 }
 
 // Adds a moment to a sorted list whose last place is spare. For a handful of references, an

@@ -34,6 +34,15 @@ test "silence doesn't make a majority of those that are left" {
   expect agree([span(0, 1), span(0, 1), none, none, none]).span is none
 }
 
+test "silence widens the plausible span, but a lie doesn't" {
+  (a, b, narrow, far, backwards) = (span(0, 8), span(2, 9), span(4, 5), span(50, 51), span(6, 3))
+  agreed = Span { earliest: at(4), latest: at(5) }
+  expect plausible_span([a, b, narrow, none, none], agreed) == span(0, 9)
+  expect plausible_span([a, b, narrow, far, none], agreed) == span(2, 8)
+  expect plausible_span([a, b, narrow, backwards, none], agreed) == span(2, 8)
+  expect plausible_span([a, b, narrow, far, backwards], agreed) == agreed
+}
+
 test "a backwards span cancels nobody's vote, and is rejected" {
   agreement = agree([span(3, 6), span(4, 7), span(6, 3)])
   expect agreement.span == span(4, 6)

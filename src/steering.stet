@@ -31,8 +31,8 @@ pub type SteeredClock {
   forecast: Forecast = Forecast { earliest: -last_femto, latest: last_femto },
 }
 
-// Where the true time would be by now, going by the spans so far, if the confirmed rate were right.
-// An honest span can only miss it if that rate is wrong, however liars have stretched the span.
+// Where the true time would be by now, going by the plausible spans so far, if the confirmed rate
+// were right. While liars are a minority, such a span can only miss it if that rate is wrong.
 type Forecast { earliest: Femtos, latest: Femtos }
 
 fn Forecast.advance(edit self, femtos: i128) {
@@ -212,11 +212,13 @@ pub fn SteeredClock.advance(edit self, elapsed: Duration) fails TickError {
   @estimate = min(estimate, last_femto)
 }
 
-// Takes in a span that holds the true time. The reported time only responds in later ticks.
-pub fn SteeredClock.steer(edit self, span: Span) {
+// Takes in the span that a majority agreed on. A liar may have helped to choose that, so only
+// `plausible`, which has the true time even then, can confirm a rate. The reported time only
+// responds in later ticks.
+pub fn SteeredClock.steer(edit self, span: Span, plausible: Span) {
   require span.earliest <= span.latest
   claim @exact_time() == (old self).exact_time() and @slew_limit == old @slew_limit
-  claim follows_span(old self, span, self) and checks_forecast(old self, span, self)
+  claim follows_span(old self, span, self) and checks_forecast(old self, plausible, self)
 
   // Wherever in the span the true time is, the estimate ends up no further from it than it was, and
   // within the span's width of it.
@@ -227,11 +229,9 @@ pub fn SteeredClock.steer(edit self, span: Span) {
     }
   }
 
-  earliest = to_femtos(span.earliest)
-  latest = to_femtos(span.latest)
-  @drift.confirm(@forecast.check(earliest, latest))
+  @drift.confirm(@forecast.check(to_femtos(plausible.earliest), to_femtos(plausible.latest)))
 
-  estimate = corrected(@estimate, earliest, latest)
+  estimate = corrected(@estimate, to_femtos(span.earliest), to_femtos(span.latest))
   @drift.learn(estimate - @estimate)
   @estimate = estimate
 }

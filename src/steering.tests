@@ -5,9 +5,12 @@ fn clock_at(start: Moment, slew_limit: Ppm = 1000) -> SteeredClock {
   SteeredClock.new(start, slew_limit, 200)
 }
 
+// Steers by a poll that every reference answered.
+fn SteeredClock.hear(edit self, span: Span) { @steer(span, span) }
+
 test "a slow clock runs fast at the limit, and stops correcting when it has caught up" {
   var clock = clock_at(noon)
-  clock.steer(Span.around(noon + 1s, 10ms))
+  clock.hear(Span.around(noon + 1s, 10ms))
   expect clock.now() == noon and clock.lag() == 1s
 
   clock.advance(100s)
@@ -18,15 +21,15 @@ test "a slow clock runs fast at the limit, and stops correcting when it has caug
 
 test "a clock that's a day fast still moves forward" {
   var clock = clock_at(noon)
-  clock.steer(Span.around(noon - 24h, 10ms))
+  clock.hear(Span.around(noon - 24h, 10ms))
   clock.advance(1s)
   expect clock.now() == noon + 999ms
 }
 
 test "at the largest limit a fast clock waits, and at zero it isn't corrected" {
   var waiting = clock_at(noon, 1_000_000), free = clock_at(noon, 0)
-  waiting.steer(Span.around(noon - 1h, 0s))
-  free.steer(Span.around(noon - 1h, 0s))
+  waiting.hear(Span.around(noon - 1h, 0s))
+  free.hear(Span.around(noon - 1h, 0s))
   waiting.advance(10m)
   free.advance(10m)
   expect waiting.now() == noon and free.now() == noon + 10m
@@ -35,7 +38,7 @@ test "at the largest limit a fast clock waits, and at zero it isn't corrected" {
 test "ticks of a microsecond lose no correction, before or after 1970" {
   start = each(noon, Moment.epoch() - 1ms, Moment.epoch() - 24h)
   var clock = clock_at(start)
-  clock.steer(Span.around(start + 1s, 0s))
+  clock.hear(Span.around(start + 1s, 0s))
   for _ in 0..3500 { clock.advance(1us) }
   expect clock.now() == start + 3503us
 }
@@ -61,7 +64,7 @@ test "a tick that's refused changes nothing" {
 
 test "a span at the end of time doesn't stop the clock" {
   var clock = clock_at(noon)
-  clock.steer(Span.around(last_moment, 0s))
+  clock.hear(Span.around(last_moment, 0s))
   clock.advance(1s)
   expect clock.now() == noon + 1001ms
 }
@@ -77,7 +80,7 @@ fn follow(
   for _ in 0..length / tick {
     truth += tick
     clock.advance(tick + tick * ppm / 1_000_000)
-    clock.steer(Span.around(truth, 1ms))
+    clock.hear(Span.around(truth, 1ms))
   }
 }
 
@@ -95,7 +98,7 @@ test "a coarse reference teaches the rate too, as the drift crosses its span" {
   for _ in 0..14 * 24 * 60 {
     truth += 1m
     clock.advance(1m + way * 53 * 60us)
-    clock.steer(Span.around(truth, 1s))
+    clock.hear(Span.around(truth, 1s))
   }
 
   expect (clock.trim_ppb() + way * 53_000).abs() < 10
@@ -103,7 +106,7 @@ test "a coarse reference teaches the rate too, as the drift crosses its span" {
 
 test "a vague first span, or a false one, doesn't hold up the learning" {
   var clock = clock_at(noon), truth = noon
-  clock.steer(each(Span.around(noon, 1h), Span.around(noon + 1h, 0s), Span.around(noon - 1h, 0s)))
+  clock.hear(each(Span.around(noon, 1h), Span.around(noon + 1h, 0s), Span.around(noon - 1h, 0s)))
   follow(edit clock, edit truth, 50, 1m, 12h)
   expect (clock.trim_ppb() + 50_000).abs() < 10
 }
@@ -127,7 +130,7 @@ test "a clock that was set wrong isn't taken for a drifting one" {
 test "one lie after a long coast barely changes the rate" {
   var clock = clock_at(noon)
   clock.advance(7h)
-  clock.steer(Span.around(noon + 7h + 2s, 10ms))
+  clock.hear(Span.around(noon + 7h + 2s, 10ms))
   expect clock.trim_ppb() == 5000
 }
 
@@ -141,7 +144,7 @@ test "a clock with no error coasts at exactly the learned rate" {
   way = each(-1, 1)
   var clock = clock_at(noon)
   clock.advance(7h)
-  clock.steer(Span.around(noon + 7h + way * 2s, 0s))
+  clock.hear(Span.around(noon + 7h + way * 2s, 0s))
   clock.advance(1h)
   expect clock.trim_ppb() == way * 5000 and clock.lag() == 0s
 
@@ -154,7 +157,7 @@ test "the slew limit holds even if it's less than the learned rate needs" {
   way = each(-1, 1)
   var clock = clock_at(noon, 2)
   clock.advance(7h)
-  clock.steer(Span.around(noon + 7h + way * 2s, 0s))
+  clock.hear(Span.around(noon + 7h + way * 2s, 0s))
   clock.advance(1000s)
   expect clock.now() == noon + 7h + 1000s + way * 2ms and clock.lag() == way * 2003ms
 }
@@ -162,7 +165,7 @@ test "the slew limit holds even if it's less than the learned rate needs" {
 test "one long tick ends where many short ones do" (offset: i32, ticks: List<u32>) {
   var whole = clock_at(noon), truth = noon
   follow(edit whole, edit truth, 70, 1m, 10m)
-  whole.steer(Span.around(truth + offset * 1us, 0s))
+  whole.hear(Span.around(truth + offset * 1us, 0s))
 
   var pieces = copy whole
   for tick in ticks { pieces.advance(Int(tick) * 1us) }
@@ -181,8 +184,8 @@ test "no steering turns the clock back or breaks its limit" (limit: Ppm, steps: 
         clock.advance(Int(micros) * 1us)
         counted += Int(micros) * 1us
       }
-      :steer(offset, error) => clock.steer(Span.around(before + offset * 1us, error * 1us))
-      :steer_to(moment) => clock.steer(Span.around(moment, 0s))
+      :steer(offset, error) => clock.hear(Span.around(before + offset * 1us, error * 1us))
+      :steer_to(moment) => clock.hear(Span.around(moment, 0s))
     }
 
     expect clock.now() >= before

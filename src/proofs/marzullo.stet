@@ -1,6 +1,22 @@
-// The terms and the lemma that the sweep's proof uses.
+// The terms and the lemmas that the sweep's proof uses.
 
 part of marzullo
+
+spec fn votes(reports: [Span?], moment: Moment) -> Int {
+  reports.count(report => supports(report, moment))
+}
+
+// Each reference supports a moment, misses it or is silent.
+proof fn each_is_counted_once(reports: [Span?]) {
+  claim every moment: Moment {
+    votes(reports, moment)
+        + reports.count(report => report is not none and not supports(report, moment))
+        + reports.count(report => report is none)
+      == reports.size
+  }
+
+  if reports.size > 0 { each_is_counted_once(reports[..reports.size - 1]) }
+}
 
 spec fn is_rising(moments: [Moment]) -> Bool {
   every i in 0..moments.size {
