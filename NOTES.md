@@ -1,11 +1,7 @@
 # Notes
 
 ## Open questions about the spec
-- **A majority of what?** We count every reference that the clock has, and not just those that answered. Otherwise one liar would be a majority whenever the others fell silent. So two answers out of five never steer the clock, even if they agree.
-- **Where in the span is the right time?** The spec doesn't say. Liars can stretch one end of a span, and so move its middle. We leave the driver's estimate of the time alone while it's inside the span. Otherwise we move it toward the middle, but only so far that it can't end up further from the true time. So the clock is as accurate as its references claim to be, and may be no better.
-- **Does coasting stop a correction that's under way?** We let it finish, since the last majority is the best evidence that there is, and one missed poll shouldn't discard it. The price is that if that majority lied, the clock keeps moving toward the lie, at the limit, until it gets there or there's another majority. One false poll and then a day's silence leave it 86 s off. The other reading of "coasts" is to drop the correction at the first poll with no majority, and keep any real error until the next one.
-- **A limit against what?** The driver can't know the true rate of time, so the limit on correction is measured against the oscillator.
-- **Do the rules hold across a restart?** The spec says nothing of one, and the driver saves nothing. A new driver starts at the time that it's given, so one that's started from the hands can report up to a step earlier than the last one did, and has to learn the rate again. The alternative is a state that the caller saves.
+None.
 
 ## Rules that must always hold
 1. The clock never goes backwards.
@@ -15,8 +11,14 @@
 5. While fewer than half of my references lie, they can't teach the clock a rate that's far wrong, however many of the others are silent. Nor can they steer it outside what the honest reports allow. With no majority, it coasts.
 6. The hands get exactly the pulses that the reported time calls for, with none lost or doubled.
 7. Memory stays fixed, however long the clock runs.
+8. From a poll with no majority until the next majority, the clock stays within `coast_limit` of where the learned rate alone would take it, if the slew limit has room for that rate.
 
 ## Other rules
+- A majority is of all the references, silent ones included. So two answers out of five never steer the clock, even if they agree.
+- The estimate of the time stays put while it's inside the span. Otherwise it moves toward the middle, but only so far that it can't end up further from the true time. So the clock is as accurate as its references claim to be, and may be no better.
+- The slew limit is measured against the oscillator, since the driver can't know the true rate of time.
+- The rules hold for the life of one driver, and nothing is saved. A new driver starts at the time that it's given, so one that's started from the hands can report up to a step earlier than the last one did, and has to learn the rate again.
+- A poll with no majority cuts the error that's left to close down to `coast_limit`, on the same side, and forgets the rest, whether the references were silent or disagreed. It never moves the reported time or the hands, or changes the learned rate. The next majority steers in full, and with ticks alone a correction runs to its end.
 - A report includes both its ends, so two that only touch agree on that moment.
 - A report whose ends are the wrong way round supports no moment, and is rejected if there's a majority.
 - Each poll is judged afresh, so a reference that was rejected counts again the next time. With no majority, nobody is rejected.
