@@ -1,5 +1,5 @@
 # townclock
-A Stet package that drives a town-hall clock from a drifting oscillator and several time references, any of which may be confidently wrong. It finds the span of time that most of them support by Marzullo's algorithm, rejects those that miss it, runs the clock slightly fast or slow to close the error, and sends step pulses to the hands. With no majority it coasts, at the rate that it has learned for the oscillator.
+A Stet package that drives a town-hall clock from a drifting oscillator and several time references, any of which may be confidently wrong. It finds the span of time that most of them support by Marzullo's algorithm, rejects those that miss it, runs the clock slightly fast or slow to close the error, and sends step pulses to the hands. With no majority it coasts, at the rate that it has learned for the oscillator, and finishes only a small correction.
 
 ## Using it
 Add it to your project with `stet add PATH/TO/THIS/FOLDER town/townclock`.
@@ -42,7 +42,9 @@ fn main() {
 | `now()` | Returns the reported time. |
 | `lag()`, `trim_ppb()`, `pulses_owed()` | Return the error that's left to close, the learned correction to the rate, and the pulses that are due but unconfirmed. |
 
-`Settings` has `slew_limit` (1000 ppm, or 3.6 seconds an hour), `drift_limit` (200 ppm) and `step` (one minute). The reported time never jumps, so start it roughly right: by default, an error of a minute takes 17 hours to close.
+`Settings` has `slew_limit` (1000 ppm, or 3.6 seconds an hour), `drift_limit` (200 ppm), `step` (one minute) and `coast_limit` (10 seconds). The reported time never jumps, so start it roughly right: by default, an error of a minute takes 17 hours to close.
+
+A poll with no majority cuts the error that's left to close down to `coast_limit` and forgets the rest, in case the last majority lied. The next majority steers in full. Only a poll cuts a correction, so go on polling through an outage.
 
 A majority is of all the references, silent ones included. While some are silent, a liar can complete one, and so move the time anywhere within what the honest reports allow: with two of five silent and two good to ±1 s, the fifth can put the clock a second off. It can't teach a rate that's far wrong. The price is that the rate is learned more slowly when some are silent and the rest are coarse or disagree.
 
@@ -64,7 +66,8 @@ Pulses alternate in polarity, and a positive one brings the hands to an even ste
 **The references**
 - The accepted span is the smallest that encloses every moment that more than half of the references support, and exactly those that answered and missed it are rejected.
 - Whenever most references are honest, the span contains the true time, every honest reference is accepted, and the poll doesn't move the estimate further from the true time.
-- A poll with a majority leaves the estimate inside the span, and changes neither it nor the learned rate if it was there already. A poll with no majority changes nothing.
+- A poll with a majority leaves the estimate inside the span, and changes neither it nor the learned rate if it was there already.
+- A poll with no majority cuts a lag of over `coast_limit` down to that, on the same side, and changes nothing else. If the lag is within that limit, it changes nothing.
 
 **The learned rate**
 - It starts at 0, stays within `drift_limit`, and only changes in a poll.
@@ -95,4 +98,4 @@ Pulses alternate in polarity, and a positive one brings the hands to an even ste
 - The simulated town and dial, including that they really have each fault that the other tests rely on.
 
 ## What's checked at run time
-Unless your own program proves them, a limit outside 0 to 1,000,000 ppm or a step that isn't positive panics where you build the `Settings`, and a negative time panics in `Town.wait`.
+Unless your own program proves them, a limit outside 0 to 1,000,000 ppm, a negative `coast_limit` or a step that isn't positive panics where you build the `Settings`, and a negative time panics in `Town.wait`.

@@ -52,7 +52,7 @@ pub fn run(edit driver: Driver<5>, events: [Event]) -> Int {
 }
 
 // However long there's no majority, the learned rate stays as it was. If the limit leaves room for
-// that rate, the clock finishes closing its error, and with none it runs at exactly that rate.
+// that rate, the error goes on shrinking, and with none the clock runs at exactly that rate.
 pub fn coast(edit driver: Driver<5>, events: [Event]) {
   proved require every event in events {
     if event is :poll(reports) {

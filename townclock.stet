@@ -13,14 +13,15 @@ import ./src/drift { Drift }
 import ./src/hands { Hands }
 import ./src/marzullo { encloses_majority, has_majority, is_fair, is_plausible, supports }
 import ./src/steering {
-  SteeredClock, chases_estimate, checks_forecast, closes_by, follows_span, is_within_limit,
-  runs_at_learned_rate, runs_forecast,
+  SteeredClock, chases_estimate, checks_forecast, closes_by, cuts_lag, follows_span,
+  is_within_limit, runs_at_learned_rate, runs_forecast,
 }
 
 pub type Span = marzullo.Span
 pub type Verdict = marzullo.Verdict
 pub type Agreement<n> = marzullo.Agreement<n>
 pub type Ppm = drift.Ppm
+pub type CoastLimit = steering.CoastLimit
 pub type TickError = steering.TickError
 
 pub data Settings {
@@ -34,24 +35,30 @@ pub data Settings {
 
   // How far one pulse moves the hands.
   step: Step = 1m,
+
+  // The most of an error that's still closed after a poll with no majority. It bounds what one
+  // false majority can cost in an outage. At 0, such a poll drops the whole correction.
+  coast_limit: CoastLimit = 10s,
 }
 
 // The driver of a clock that has n references. It holds no memory but its own few fields.
 pub type Driver<n> { clock: SteeredClock, hands: Hands }
   claim not @hands.is_ahead_of(@clock.now())
   claim every pub method { @now() >= (old self).now() }
+  claim every pub method { @coast_limit() == (old self).coast_limit() }
 
 // Starts a clock at the time that its hands show. The reported time never jumps from there, so it
 // should be roughly right.
 pub fn Driver.new<n>(start: Moment, settings: Settings = Settings {}) -> Driver<n> {
   claim result.now() == start and result.slew_limit() == settings.slew_limit
+  claim result.coast_limit() == settings.coast_limit
   claim result.hands.step == settings.step and not result.hands.is_behind(start)
   claim result.lag() == 0s and result.pulses_owed() == 0
   claim result.exact_time() == start.micros() * 1_000_000_000 and result.clock.exact_lag() == 0
   claim identical(result.clock.drift, Drift.new(settings.drift_limit))
 
   Driver {
-    clock: SteeredClock.new(start, settings.slew_limit, settings.drift_limit),
+    clock: SteeredClock.new(start, settings.slew_limit, settings.drift_limit, settings.coast_limit),
     hands: Hands.new(start, settings.step),
   }
 }
@@ -112,7 +119,7 @@ pub fn Driver.tick<n>(edit self, elapsed: Duration) fails TickError uses Motor {
 
 // Steers by what the references say that the time was at the latest tick. Pass none for one that
 // didn't answer. If there's no majority, the clock coasts: it keeps the rate that it has learned,
-// and finishes closing any error that it already knew of.
+// and goes on closing no more than `coast_limit` of any error that it already knew of.
 pub fn Driver.poll<n>(edit self, reports: [Span?; n]) -> Agreement<n> {
   claim never allocates
   claim terminates
@@ -152,11 +159,19 @@ pub fn Driver.poll<n>(edit self, reports: [Span?; n]) -> Agreement<n> {
 
   claim identical(@hands, old @hands) and Motor.pulse never called
 
-  // A poll with no majority changes nothing.
-  claim if every moment: Moment { not has_majority(reports, moment) } { identical(self, old self) }
+  // A poll with no majority cuts the lag down to the coast limit, and changes nothing else.
+  spec is_small =
+    (old @clock).exact_lag().abs() <= (old self).coast_limit().micros() * 1_000_000_000
+  claim if result.span is none { cuts_lag(old @clock, @clock) }
+  claim if result.span is none and is_small { identical(self, old self) }
 
   agreement = marzullo.agree(reports)
-  if agreement.span is some(span) { @clock.steer(span, marzullo.plausible_span(reports, span)) }
+  if agreement.span is some(span) {
+    @clock.steer(span, marzullo.plausible_span(reports, span))
+  } else {
+    @clock.coast()
+  }
+
   agreement
 }
 
@@ -199,4 +214,5 @@ pub spec fn Driver.exact_forecast<n>(self) -> (Int, Int) { @clock.exact_forecast
 pub spec fn Driver.confirmed_ppb<n>(self) -> Int { @clock.drift.confirmed_ppb }
 pub spec fn Driver.drift_limit<n>(self) -> Ppm { @clock.drift.limit }
 pub spec fn Driver.slew_limit<n>(self) -> Ppm { @clock.slew_limit }
+pub spec fn Driver.coast_limit<n>(self) -> Duration { @clock.coast_limit }
 pub spec fn Driver.last_confirmed_step<n>(self) -> Int { @hands.position }

@@ -12,6 +12,9 @@ const last_femto: i128 = i128(1 << 59) * femtos_per_micro  // This is the last M
 
 type Femtos = i128 where -last_femto <= it <= last_femto
 
+// The most of an error that a coasting clock goes on to close.
+pub type CoastLimit = Duration where it >= 0s
+
 pub type TickError = negative | end_of_time
 
 TickError is Shown {
@@ -25,6 +28,7 @@ TickError is Shown {
 
 pub type SteeredClock {
   pub readonly slew_limit: Ppm,
+  pub readonly coast_limit: CoastLimit,
   pub readonly drift: Drift,
   reported: Femtos,
   estimate: Femtos,
@@ -54,11 +58,22 @@ fn Forecast.check(edit self, earliest: Femtos, latest: Femtos) -> Finding {
   finding
 }
 
-pub fn SteeredClock.new(start: Moment, slew_limit: Ppm, drift_limit: Ppm) -> SteeredClock {
+pub fn SteeredClock.new(
+  start: Moment,
+  slew_limit: Ppm,
+  drift_limit: Ppm,
+  coast_limit: CoastLimit,
+) -> SteeredClock {
   claim result.now() == start and result.slew_limit == slew_limit
 
   femtos = to_femtos(start)
-  SteeredClock { slew_limit, drift: Drift.new(drift_limit), reported: femtos, estimate: femtos }
+  SteeredClock {
+    slew_limit,
+    coast_limit,
+    drift: Drift.new(drift_limit),
+    reported: femtos,
+    estimate: femtos,
+  }
 }
 
 pub fn SteeredClock.now(self) -> Moment {
@@ -170,6 +185,16 @@ pub spec fn checks_forecast(before: SteeredClock, span: Span, after: SteeredCloc
       or (change == 0 and after.forecast.latest == before.forecast.latest))
 }
 
+// Says that the lag is what it was or the coast limit, whichever is smaller, on the same side, and
+// that only the estimate changed.
+pub spec fn cuts_lag(before: SteeredClock, after: SteeredClock) -> Bool {
+  lag = before.exact_lag()
+  limit = before.coast_limit.micros() * 1_000_000_000
+
+  after.exact_lag() == (if lag > limit { limit } else if lag < -limit { -limit } else { lag })
+    and identical(after, SteeredClock { ..before, estimate: after.estimate })
+}
+
 // Returns how far the reported time is behind the estimate, which is negative if it's ahead.
 pub fn SteeredClock.lag(self) -> Duration { to_moment(@estimate) - @now() }
 
@@ -234,6 +259,15 @@ pub fn SteeredClock.steer(edit self, span: Span, plausible: Span) {
   estimate = corrected(@estimate, to_femtos(span.earliest), to_femtos(span.latest))
   @drift.learn(estimate - @estimate)
   @estimate = estimate
+}
+
+// Forgets any error beyond the coast limit. The majority that reported it may have lied, and now
+// there's none to say so.
+pub fn SteeredClock.coast(edit self) {
+  claim cuts_lag(old self, self)
+
+  limit = i128(@coast_limit.micros()) * femtos_per_micro
+  @estimate = @estimate.clamp(@reported - limit, @reported + limit)
 }
 
 // Moves an estimate that's outside a span toward the span's middle. The true time may be at the

@@ -2,7 +2,7 @@ const noon = Moment.from_seconds(1_800_014_400)
 const last_moment = Moment.epoch() + Duration.from_seconds(Int.max_value())
 
 fn clock_at(start: Moment, slew_limit: Ppm = 1000) -> SteeredClock {
-  SteeredClock.new(start, slew_limit, 200)
+  SteeredClock.new(start, slew_limit, 200, 10s)
 }
 
 // Steers by a poll that every reference answered.
