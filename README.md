@@ -61,6 +61,7 @@ Pulses alternate in polarity, and a positive one brings the hands to an even ste
 - Between any two readings, it differs from the oscillator by no more than the slew limit, plus a microsecond of rounding.
 - The driver keeps an estimate of the true time, which runs at the learned rate. Each tick corrects the reported time toward it and never past it, and either gets there or uses the whole limit. `lag()` is the estimate less the reported time, with each rounded down to a microsecond.
 - If the learned rate is within the slew limit, a lag closes at least as fast as the rest of the limit allows. A clock that has no lag then coasts at exactly the learned rate, however long there's no majority.
+- From a poll with no majority until the next majority, the clock stays within `coast_limit` of where the learned rate alone would take it, if that rate is within the slew limit.
 - A negative tick is refused. Any other is accepted, unless it could reach the last Moment at double speed. One that's refused changes nothing and sends nothing.
 
 **The references**

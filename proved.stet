@@ -3,7 +3,7 @@
 
 import ./motor { Motor, Outcome, Polarity }
 import ./src/marzullo { has_majority, is_plausible }
-import ./src/steering { closes_by }
+import ./src/steering { closes_by, is_part_of }
 import ./src/simulated/scripted_motor { ScriptedMotor }
 import ./townclock { Driver, Settings, Span }
 
@@ -51,13 +51,21 @@ pub fn run(edit driver: Driver<5>, events: [Event]) -> Int {
   counted
 }
 
+spec fn lacks_majority(reports: [Span?]) -> Bool {
+  every moment: Moment { not has_majority(reports, moment) }
+}
+
+// How far a clock is from where its learned rate alone would have taken it, in femtoseconds.
+spec fn strayed(before: Driver<5>, micros: Int, after: Driver<5>) -> Int {
+  after.exact_time() - before.exact_time() - micros * (1_000_000_000 + before.trim_ppb())
+}
+
 // However long there's no majority, the learned rate stays as it was. If the limit leaves room for
-// that rate, the error goes on shrinking, and with none the clock runs at exactly that rate.
+// that rate, the error goes on shrinking, and the clock strays from that rate by no more than the
+// error. So with none it runs at exactly that rate.
 pub fn coast(edit driver: Driver<5>, events: [Event]) {
   proved require every event in events {
-    if event is :poll(reports) {
-      every moment: Moment { not has_majority(reports, moment) }
-    }
+    if event is :poll(reports) { lacks_majority(reports) }
   }
 
   spec trim = (old driver).trim_ppb()
@@ -68,9 +76,7 @@ pub fn coast(edit driver: Driver<5>, events: [Event]) {
     closes_by(lag, length(events) * spare, driver.exact_estimate() - driver.exact_time())
   }
 
-  claim if succeeds and spare >= 0 and lag == 0 {
-    driver.exact_time() - (old driver).exact_time() == length(events) * (1_000_000_000 + trim)
-  }
+  claim if succeeds and spare >= 0 { is_part_of(strayed(old driver, length(events), driver), lag) }
 
   spec var counted = 0
   for at, event in events {
@@ -80,19 +86,46 @@ pub fn coast(edit driver: Driver<5>, events: [Event]) {
       closes_by(lag, counted * spare, driver.exact_estimate() - driver.exact_time())
     }
 
-    invariant if spare >= 0 and lag == 0 {
-      driver.exact_estimate() == driver.exact_time()
-        and driver.exact_time() - (old driver).exact_time() == counted * (1_000_000_000 + trim)
+    invariant if spare >= 0 {
+      left = driver.exact_estimate() - driver.exact_time()
+      is_part_of(left, lag) and is_part_of(strayed(old driver, counted, driver), lag - left)
     }
 
     match event {
       :tick(elapsed) => {
+        spec before = driver
         driver.tick(elapsed)
+        prove strayed(old driver, counted + elapsed.micros(), driver)
+          == strayed(old driver, counted, before) + strayed(before, elapsed.micros(), driver)
+        prove if spare >= 0 {
+          is_part_of(
+            driver.exact_estimate() - driver.exact_time(),
+            before.exact_estimate() - before.exact_time(),
+          )
+        }
+
         spec counted += elapsed.micros()
       }
       :poll(reports) => _ = driver.poll(reports)
     }
   }
+}
+
+// Whatever the last majority said, from a poll with none until the next that has one, the clock
+// stays within the coast limit of where its learned rate alone would take it.
+pub fn run_outage(edit driver: Driver<5>, first_poll: [Span?; 5], events: [Event]) {
+  proved require lacks_majority(first_poll)
+  proved require every event in events {
+    if event is :poll(reports) { lacks_majority(reports) }
+  }
+
+  claim if succeeds and (old driver).trim_ppb().abs() <= (old driver).slew_limit() * 1000 {
+    strayed(old driver, length(events), driver).abs()
+      <= (old driver).coast_limit().micros() * 1_000_000_000
+  }
+
+  _ = driver.poll(first_poll)
+  coast(edit driver, events)
 }
 
 // A tick and the poll after it, with the time that it truly was then.
@@ -161,7 +194,10 @@ pub fn run_learning(
 
     if at == marked_round { earlier = driver.trim_ppb() }
     driver.tick(round.counted)
+    spec confirmed = driver.confirmed_ppb()
     _ = driver.poll(round.reports)
+    prove wander.miss(driver.confirmed_ppb())
+      <= max(wander.miss(confirmed), settings.drift_limit * 1000 / 40)
   }
 
   (earlier, driver.trim_ppb())

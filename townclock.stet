@@ -13,7 +13,7 @@ import ./src/drift { Drift }
 import ./src/hands { Hands }
 import ./src/marzullo { encloses_majority, has_majority, is_fair, is_plausible, supports }
 import ./src/steering {
-  SteeredClock, chases_estimate, checks_forecast, closes_by, cuts_lag, follows_span,
+  SteeredClock, chases_estimate, checks_forecast, closes_by, cuts_lag, follows_span, is_part_of,
   is_within_limit, runs_at_learned_rate, runs_forecast,
 }
 
@@ -89,6 +89,13 @@ pub fn Driver.tick<n>(edit self, elapsed: Duration) fails TickError uses Motor {
 
   claim if succeeds and spare >= 0 and (old @clock).exact_lag() == 0 {
     @exact_time() - (old self).exact_time() == elapsed.micros() * (1_000_000_000 + @trim_ppb())
+  }
+
+  // Whatever it gains on the learned rate comes out of the lag.
+  claim if succeeds and spare >= 0 {
+    gained =
+      @exact_time() - (old self).exact_time() - elapsed.micros() * (1_000_000_000 + @trim_ppb())
+    is_part_of(gained, (old @clock).exact_lag() - @clock.exact_lag())
   }
 
   claim if elapsed < 0s { fails }

@@ -137,6 +137,9 @@ pub spec fn closes_by(before: Int, femtos: Int, after: Int) -> Bool {
   min(before + femtos, 0) <= after <= max(before - femtos, 0)
 }
 
+// Says that `part` is on the same side as `whole`, and no larger.
+pub spec fn is_part_of(part: Int, whole: Int) -> Bool { min(whole, 0) <= part <= max(whole, 0) }
+
 // Says that the estimate is now inside the span, that it didn't move if it already was, and that
 // the rate learned no more than it should from the move.
 pub spec fn follows_span(before: SteeredClock, span: Span, after: SteeredClock) -> Bool {
