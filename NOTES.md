@@ -1,7 +1,7 @@
 # Notes
 
 ## Open questions about the spec
-None.
+- **Should learning allow for what a coast forgot?** We forget it entirely, so the next majority's correction includes it, and is judged like any other. If that's small enough to be drift, it can teach a rate that's 5 ppm wrong, until later polls undo it. If it's too large, it teaches nothing. That only does lasting harm if the references come in for a poll or two at a time, and the oscillator drifts by more than `coast_limit` in between: at 150 ppm, with one majority a night, a clock that starts two minutes fast never learns its rate, and gains 3 s a day for good. A `coast_limit` above that drift avoids it (20 s for a day, at the default `drift_limit`). The alternative is to remember the amount that was cut, only to leave it out of what's learned. A correction that's too large for drift could then teach something.
 
 ## Rules that must always hold
 1. The clock never goes backwards.

@@ -44,7 +44,7 @@ fn main() {
 
 `Settings` has `slew_limit` (1000 ppm, or 3.6 seconds an hour), `drift_limit` (200 ppm), `step` (one minute) and `coast_limit` (10 seconds). The reported time never jumps, so start it roughly right: by default, an error of a minute takes 17 hours to close.
 
-A poll with no majority cuts the error that's left to close down to `coast_limit` and forgets the rest, in case the last majority lied. The next majority steers in full. Only a poll cuts a correction, so go on polling through an outage.
+A poll with no majority cuts the error that's left to close down to `coast_limit` and forgets the rest, in case the last majority lied. The next majority steers in full. Only a poll cuts a correction, so go on polling through an outage. If your references only come in briefly, set `coast_limit` above what the oscillator can drift between visits, or the clock may never catch up.
 
 A majority is of all the references, silent ones included. While some are silent, a liar can complete one, and so move the time anywhere within what the honest reports allow: with two of five silent and two good to ±1 s, the fifth can put the clock a second off. It can't teach a rate that's far wrong. The price is that the rate is learned more slowly when some are silent and the rest are coarse or disagree.
 

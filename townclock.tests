@@ -1,4 +1,3 @@
-import arrays
 import ./motor { Motor }
 import ./dial { Dial }
 
@@ -93,7 +92,7 @@ test "coasting finishes a correction that's within its limit" {
 test "disagreement cuts a correction as silence does, and the next majority steers in full" {
   var driver = Driver<5>.new(noon)
   _ = driver.poll(majority_says(noon + 1m))
-  scattered = arrays.map([1m, 2m, 3m, 4m, 5m], offset => says(noon + offset))
+  scattered = [says(noon + 1m), says(noon + 2m), says(noon + 3m), says(noon + 4m), says(noon + 5m)]
   expect driver.poll(scattered).span is none
   expect driver.lag() == 10s
 
@@ -106,6 +105,19 @@ test "with ticks alone, a correction runs to its end" {
   _ = driver.poll(majority_says(noon + 1m))
   driver.tick(24h)
   expect driver.now() == noon + 24h + 1m
+}
+
+test "a clock whose references only come in at night still finds the time and the rate" {
+  way = each(-1, 1)
+  start = noon + each(-2m, 2m)
+  var driver = Driver<5>.new(start), dial = Dial.new(start, 1m), truth = noon
+  for minute in 0..10 * 1440 {
+    truth += 1m
+    with Motor = edit dial { driver.tick(1m + way * 9ms) }  // The oscillator is 150 ppm off.
+    _ = driver.poll(if minute % 1440 < 8 * 60 { majority_says(truth) } else { silence })
+  }
+
+  expect (driver.now() - truth).abs() <= 20ms and (driver.trim_ppb() + way * 150_000).abs() <= 100
 }
 
 test "a lie at either end of time is cut, unless the coast limit is as long" {
