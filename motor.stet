@@ -2,11 +2,11 @@
 
 pub module
 
-// How far one pulse moves the hands.
-pub type Step = Duration where it > 0s
+// How far one pulse moves the hands. It has to divide an hour exactly.
+pub type Step = Duration where it > 0s and 1h.micros() % it.micros() == 0
 
-// Steps are counted from 1970. A positive pulse moves the hands to an even step, and a negative one
-// to an odd step.
+// Steps are counted from twelve o'clock. A positive pulse moves the hands to an even step, and a
+// negative one to an odd step.
 pub type Polarity = positive | negative
 
 // A pulse is unconfirmed if the hands may not have moved, as when the motor is busy or jammed, or

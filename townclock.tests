@@ -135,6 +135,11 @@ test "a negative coast limit is refused" {
   expect CoastLimit.of(-1us) is none and CoastLimit.of(0s) == 0s
 }
 
+test "a step has to divide an hour" {
+  for step in [7s, 0s, -1m, 40m, 2h, 1h + 1us] { expect Step.of(step) is none }
+  for step in [1us, 1.5s, 1m, 20m, 1h] { expect Step.of(step) == step }
+}
+
 test "a liar who stretches the span can't pull a right clock toward its middle" {
   var driver = Driver<3>.new(noon)
   agreement = driver.poll([says(noon), Span.around(noon, 1h), says(noon + 59m)])

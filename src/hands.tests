@@ -37,7 +37,7 @@ test "the simulated motor ignores a repeated polarity" with Motor = Dial.new(noo
 
 test "a bad motor loses and doubles nothing" (start_second: i16, ticks: List<u16>, seed: u32) {
   start = Moment.from_seconds(start_second)  // This is on either side of 1970.
-  var hands = Hands.new(start, 7s), dial = Dial.new(start, 7s, seed), now = start
+  var hands = Hands.new(start, 9s), dial = Dial.new(start, 9s, seed), now = start
   dial.fault_chance = 0.4
   for tick in ticks {
     now += tick * 1ms
@@ -47,7 +47,7 @@ test "a bad motor loses and doubles nothing" (start_second: i16, ticks: List<u16
 
   dial.fault_chance = 0.0
   with Motor = edit dial { hands.catch_up(now) }
-  expect dial.shows == now.round_down(7s) and hands.owed(now) == 0
+  expect dial.shows == now.round_down(9s) and hands.owed(now) == 0
 }
 
 test "no run of four lost pulses or confirmations loses or doubles a step" {
