@@ -6,6 +6,7 @@ import random
 import ./motor { Motor, Outcome, Polarity, Step }
 
 pub type Dial {
+  // Unlike a real dial, this counts whole turns, so that a test can see a wasted one.
   pub readonly shows: Moment,
   pub readonly steps_taken: Int = 0,
 
@@ -23,6 +24,9 @@ pub fn Dial.new(start: Moment, step: Step, seed: Int = 0) -> Dial {
   last_polarity: Polarity = if position % 2 == 0 { :positive } else { :negative }
   Dial { shows: start.round_down(step), step, position, last_polarity, rng: random.new(seed) }
 }
+
+// Returns what someone in the street would read, as a time past twelve.
+pub fn Dial.past_twelve(self) -> Duration { @position.floor_mod(12h / @step) * @step }
 
 pub Dial is Motor {
   fn pulse(edit self, polarity: Polarity) -> Outcome {

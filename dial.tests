@@ -61,3 +61,10 @@ test "any dial shows the reported time, rounded down" (start: Moment, step: Step
   expect dial.steps_taken
     == driver.now().micros().floor_div(step.micros()) - start.micros().floor_div(step.micros())
 }
+
+test "the dial reads as a time past twelve, on either side of 1970" {
+  var dial = Dial.new(each(noon, Moment.epoch(), Moment.epoch() - 36h) - 30s, 1m)
+  expect dial.past_twelve() == 11h + 59m
+  _ = dial.pulse(:positive)
+  expect dial.past_twelve() == 0s
+}

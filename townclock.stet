@@ -43,7 +43,6 @@ pub data Settings {
 
 // The driver of a clock that has n references. It holds no memory but its own few fields.
 pub type Driver<n> { clock: SteeredClock, hands: Hands }
-  claim not @hands.is_ahead_of(@clock.now())
   claim every pub method { @now() >= (old self).now() }
   claim every pub method { @coast_limit() == (old self).coast_limit() }
 
@@ -52,14 +51,14 @@ pub type Driver<n> { clock: SteeredClock, hands: Hands }
 pub fn Driver.new<n>(start: Moment, settings: Settings = Settings {}) -> Driver<n> {
   claim result.now() == start and result.slew_limit() == settings.slew_limit
   claim result.coast_limit() == settings.coast_limit
-  claim result.hands.step == settings.step and not result.hands.is_behind(start)
+  claim result.hands.step == settings.step
   claim result.lag() == 0s and result.pulses_owed() == 0
   claim result.exact_time() == start.micros() * 1_000_000_000 and result.clock.exact_lag() == 0
   claim identical(result.clock.drift, Drift.new(settings.drift_limit))
 
   Driver {
     clock: SteeredClock.new(start, settings.slew_limit, settings.drift_limit, settings.coast_limit),
-    hands: Hands.new(start, settings.step),
+    hands: Hands.new(start - Moment.epoch(), settings.step),
   }
 }
 
@@ -101,19 +100,13 @@ pub fn Driver.tick<n>(edit self, elapsed: Duration) fails TickError uses Motor {
   claim if elapsed < 0s { fails }
   claim if elapsed >= 0s and (old self).now().micros() + 2 * elapsed.micros() < 1 << 59 { succeeds }
 
-  // The confirmed pulses bring the hands up to the reported time, unless the motor stops them.
-  claim @hands.position
-    == old @hands.position + Motor.pulse.calls.count(call => call.result is :confirmed)
-  claim if succeeds {
-    not @hands.is_behind(@now()) or last Motor.pulse returned :unconfirmed
-  }
-
+  // It sends all the pulses that are owed, unless the motor stops them.
   claim if succeeds {
     @pulses_owed() == 0 or last Motor.pulse returned :unconfirmed
   }
 
   // No pulse is sent early, even one that goes unconfirmed.
-  claim every Hands.catch_up(_, time) returned _ { time == @now() }
+  claim every Hands.catch_up(_, time) returned _ { time == @local_time() }
   claim never uses Motor except [Hands.catch_up]
 
   // A jammed motor can't hold the tick up, and one that needs a rest gets it.
@@ -121,7 +114,7 @@ pub fn Driver.tick<n>(edit self, elapsed: Duration) fails TickError uses Motor {
   claim before Motor.pulse(_) { Motor.pulse never returned :unconfirmed }
 
   @clock.advance(elapsed)
-  @hands.catch_up(@clock.now())
+  @hands.catch_up(@local_time())
 }
 
 // Steers by what the references say that the time was at the latest tick. Pass none for one that
@@ -206,13 +199,20 @@ pub fn Driver.trim_ppb<n>(self) -> Int {
 
 // Returns how many pulses are due but unconfirmed. It's 0 unless the motor is in trouble.
 pub fn Driver.pulses_owed<n>(self) -> Int {
-  // That many more steps after the last confirmed one would show the reported time, rounded down.
-  spec step = @hands.step.micros()
-  claim (@hands.position + result) * step <= @now().micros() < (@hands.position + result + 1) * step
   claim result >= 0
 
-  @hands.owed(@now())
+  @hands.owed(@local_time())
 }
+
+// Returns what the hands show, going by the confirmed pulses, as a time past twelve.
+pub fn Driver.hands_show<n>(self) -> Duration { @hands.shows() }
+
+// Returns how far ahead of the right step the hands are waiting, which is 0 if they aren't. It's
+// counted from the step that any unconfirmed pulse leads to.
+pub fn Driver.waiting_ahead<n>(self) -> Duration { @hands.waiting_ahead(@local_time()) }
+
+// Returns the time that the hands should show, counted from the start of 1970.
+fn Driver.local_time<n>(self) -> Duration { @now() - Moment.epoch() }
 
 // These are for claims. The exact time, the estimate and the forecast are in femtoseconds.
 pub spec fn Driver.exact_time<n>(self) -> Int { @clock.exact_time() }

@@ -1,4 +1,4 @@
-import ./motor { Motor }
+import ./motor { Motor, Polarity }
 import ./dial { Dial }
 
 const noon = Moment.from_seconds(1_800_014_400)
@@ -63,7 +63,7 @@ test "one false majority and a day's silence leave the clock ten seconds off" {
   driver.tick(24h)
   expect driver.now() == noon + 24h + 1m + way * 10.06s
   expect driver.lag() == 0s and driver.trim_ppb() == 0
-  expect Motor.shows == driver.now().round_down(1m)
+  expect Motor.shows == driver.now().round_down(1m) - 24h  // Whole turns don't count.
 }
 
 test "with a coast limit of 0, a poll with no majority drops the whole correction" {
@@ -167,6 +167,36 @@ test "a pulse is owed from the moment that its step begins until it's confirmed"
   expect driver.pulses_owed() == 1
   driver.tick(0s)
   expect driver.pulses_owed() == 0 and Motor.shows == noon + 1m
+}
+
+test "a long tick sends no whole turn, and nothing if that leaves the hands just ahead" {
+  (elapsed, pulses, ahead) =
+    each((11h - 1m, 659, 0s), (11h, 0, 1h), (12h, 0, 0s), (240h + 5m, 5, 0s), (24h - 1us, 0, 1m))
+  var driver = Driver<1>.new(noon)
+  driver.tick(elapsed)
+  expect Motor.pulse.calls.size == pulses and driver.hands_show() == pulses * 1m
+  expect driver.pulses_owed() == 0 and driver.waiting_ahead() == ahead
+}
+
+test "hands that jam for over eleven hours get their unconfirmed pulse, and then wait" {
+  var driver = Driver<1>.new(noon)
+  for minute in 1..11 * 60 + 30 {
+    Motor.pulse.answer_next(:unconfirmed)
+    driver.tick(1m)
+    expect Motor.pulse.calls.size == minute and driver.hands_show() == 0s
+    if minute == 660 {
+      expect driver.pulses_owed() == 660 and driver.waiting_ahead() == 0s
+    }
+
+    if minute == 661 {
+      expect driver.pulses_owed() == 1 and driver.waiting_ahead() == 1h
+    }
+  }
+
+  driver.tick(1m)
+  expect Motor.pulse.calls.map(call => call.args.polarity) == List.filled(690, Polarity.negative)
+  expect Motor.past_twelve() == 1m and driver.hands_show() == 1m
+  expect driver.pulses_owed() == 0 and driver.waiting_ahead() == 31m
 }
 
 test "the settings choose the limits and the step" with Motor = Dial.new(noon, 1s) {
