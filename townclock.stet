@@ -175,6 +175,10 @@ pub fn Driver.poll<n>(edit self, reports: [Span?; n]) -> Agreement<n> {
   agreement
 }
 
+// Tells the driver what the hands really show, as a time past twelve. Whole turns and any part of a
+// step are dropped, and any unconfirmed pulse is forgotten. The next tick acts on it.
+pub fn Driver.tell_hands<n>(edit self, shows: Duration) { @hands = Hands.new(shows, @hands.step) }
+
 // Returns the reported time.
 pub fn Driver.now<n>(self) -> Moment {
   claim result.micros() == @exact_time().floor_div(1_000_000_000)

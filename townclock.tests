@@ -199,6 +199,50 @@ test "hands that jam for over eleven hours get their unconfirmed pulse, and then
   expect driver.pulses_owed() == 0 and driver.waiting_ahead() == 31m
 }
 
+test "telling the driver replaces its count, and the next tick acts on it" {
+  var driver = Driver<1>.new(noon)
+  driver.tell_hands(1h)
+  expect driver.pulses_owed() == 0 and driver.waiting_ahead() == 1h and driver.now() == noon
+  driver.tick(0s)
+
+  driver.tell_hands(16h + 37m + 45s)
+  expect driver.hands_show() == 4h + 37m and driver.pulses_owed() == 443 and driver.now() == noon
+
+  driver.tell_hands(1h + 1m)
+  expect Motor.pulse never called
+
+  var dial = Dial.new(noon + 1h + 1m, 1m)
+  with Motor = edit dial { driver.tick(0s) }
+  expect Motor.pulse.calls.size == 659 and dial.past_twelve() == 0s and driver.now() == noon
+}
+
+test "a reading that was stored just before an unconfirmed step still puts the hands right" {
+  var driver = Driver<1>.new(noon), dial = Dial.new(noon + 9h + 15m, 1m)
+  driver.tell_hands(9h + 14m)
+  with Motor = edit dial { driver.tick(0s) }
+  expect Motor.pulse.calls.size == 166 and dial.steps_taken == 165
+  expect dial.past_twelve() == 0s and driver.hands_show() == 0s
+}
+
+test "telling the driver forgets an unconfirmed pulse" {
+  var driver = Driver<1>.new(noon)
+  Motor.pulse.answer_next(:unconfirmed)
+  driver.tick(1m)
+  driver.tell_hands(5m)
+  expect driver.pulses_owed() == 0 and driver.waiting_ahead() == 4m
+
+  driver.tick(0s)
+  expect Motor.pulse.calls.size == 1
+}
+
+test "a reading of any size or sign is taken round the dial" {
+  forever = Duration.from_seconds(Int.max_value())  // This is 9:30:06 past twelve.
+  (told, shows) = each((12h, 0s), (-1us, 11h + 59m), (forever, 9h + 30m), (-forever, 2h + 29m))
+  var driver = Driver<1>.new(noon)
+  driver.tell_hands(told)
+  expect driver.hands_show() == shows
+}
+
 test "the settings choose the limits and the step" with Motor = Dial.new(noon, 1s) {
   var driver = Driver<1>.new(noon, Settings { slew_limit: 100_000, drift_limit: 0, step: 1s })
   driver.tick(1m)
