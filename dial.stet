@@ -18,7 +18,8 @@ pub type Dial {
   rng: random.Rng,
 }
 
-// Returns hands that were set to `start`, rounded down to a whole step.
+// Returns hands that were set to `start`, rounded down to a whole step. They know nothing of zones,
+// so for hands that are right, pass `driver.now() + driver.offset()`.
 pub fn Dial.new(start: Moment, step: Step, seed: Int = 0) -> Dial {
   position = start.micros().floor_div(step.micros())
   last_polarity: Polarity = if position % 2 == 0 { :positive } else { :negative }

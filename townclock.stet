@@ -1,5 +1,6 @@
 // A driver for a town-hall clock. It finds the time that most of its references agree on, runs the
-// clock slightly fast or slow until it shows that time, and pulses the hands to match.
+// clock slightly fast or slow until it shows that time, and pulses the hands to show it in local
+// time.
 //
 // The caller owns the oscillator and the references, and provides the port in motor.stet.
 
@@ -16,6 +17,7 @@ import ./src/steering {
   SteeredClock, chases_estimate, checks_forecast, closes_by, cuts_lag, follows_span, is_part_of,
   is_within_limit, runs_at_learned_rate, runs_forecast,
 }
+import ./src/zone
 
 pub type Span = marzullo.Span
 pub type Verdict = marzullo.Verdict
@@ -23,6 +25,13 @@ pub type Agreement<n> = marzullo.Agreement<n>
 pub type Ppm = drift.Ppm
 pub type CoastLimit = steering.CoastLimit
 pub type TickError = steering.TickError
+pub type Zone = zone.Zone
+pub type StandardOffset = zone.StandardOffset
+pub type SummerTime = zone.SummerTime
+pub type Change = zone.Change
+pub type Week = zone.Week
+pub type Weekday = zone.Weekday
+pub type SinceMidnight = zone.SinceMidnight
 
 pub data Settings {
   // The most that the reported time may run faster or slower than the oscillator, counting both
@@ -39,15 +48,18 @@ pub data Settings {
   // The most of an error that's still closed after a poll with no majority. It bounds what one
   // false majority can cost in an outage. At 0, such a poll drops the whole correction.
   coast_limit: CoastLimit = 10s,
+
+  // The local time that the hands show. The reported time is UTC, whatever this is.
+  zone: Zone = Zone {},
 }
 
 // The driver of a clock that has n references. It holds no memory but its own few fields.
-pub type Driver<n> { clock: SteeredClock, hands: Hands }
+pub type Driver<n> { clock: SteeredClock, zone: Zone, hands: Hands }
   claim every pub method { @now() >= (old self).now() }
   claim every pub method { @coast_limit() == (old self).coast_limit() }
 
-// Starts a clock at the time that its hands show. The reported time never jumps from there, so it
-// should be roughly right.
+// Starts a clock at a time in UTC, and assumes that its hands are right for that. The reported time
+// never jumps from there, so it should be roughly right.
 pub fn Driver.new<n>(start: Moment, settings: Settings = Settings {}) -> Driver<n> {
   claim result.now() == start and result.slew_limit() == settings.slew_limit
   claim result.coast_limit() == settings.coast_limit
@@ -58,7 +70,8 @@ pub fn Driver.new<n>(start: Moment, settings: Settings = Settings {}) -> Driver<
 
   Driver {
     clock: SteeredClock.new(start, settings.slew_limit, settings.drift_limit, settings.coast_limit),
-    hands: Hands.new(start - Moment.epoch(), settings.step),
+    zone: settings.zone,
+    hands: Hands.new(settings.zone.local_time(start), settings.step),
   }
 }
 
@@ -179,12 +192,15 @@ pub fn Driver.poll<n>(edit self, reports: [Span?; n]) -> Agreement<n> {
 // step are dropped, and any unconfirmed pulse is forgotten. The next tick acts on it.
 pub fn Driver.tell_hands<n>(edit self, shows: Duration) { @hands = Hands.new(shows, @hands.step) }
 
-// Returns the reported time.
+// Returns the reported time, which is UTC.
 pub fn Driver.now<n>(self) -> Moment {
   claim result.micros() == @exact_time().floor_div(1_000_000_000)
 
   @clock.now()
 }
+
+// Returns what's added to the reported time to make local time, including any summer time.
+pub fn Driver.offset<n>(self) -> Duration { @zone.offset_at(@now()) }
 
 // Returns the error that's still to be closed. It's positive if the clock is slow.
 pub fn Driver.lag<n>(self) -> Duration {
@@ -216,7 +232,7 @@ pub fn Driver.hands_show<n>(self) -> Duration { @hands.shows() }
 pub fn Driver.waiting_ahead<n>(self) -> Duration { @hands.waiting_ahead(@local_time()) }
 
 // Returns the time that the hands should show, counted from the start of 1970.
-fn Driver.local_time<n>(self) -> Duration { @now() - Moment.epoch() }
+fn Driver.local_time<n>(self) -> Duration { @zone.local_time(@now()) }
 
 // These are for claims. The exact time, the estimate and the forecast are in femtoseconds.
 pub spec fn Driver.exact_time<n>(self) -> Int { @clock.exact_time() }

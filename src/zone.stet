@@ -31,6 +31,12 @@ pub fn Zone.offset_at(self, moment: Moment) -> Duration {
   if is_summer { @standard_offset + 1h } else { @standard_offset }
 }
 
+// Returns local time, counted from the start of 1970. A Moment couldn't hold it at either end of
+// time.
+pub fn Zone.local_time(self, moment: Moment) -> Duration {
+  moment - Moment.epoch() + @offset_at(moment)
+}
+
 fn SummerTime.includes(self, date: Date, time_of_day: Duration) -> Bool {
   has_begun = @begins.has_come(date, time_of_day)
   has_ended = @ends.has_come(date, time_of_day)
