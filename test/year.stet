@@ -1,13 +1,24 @@
 // Runs simulated years of five references polled every minute, with a motor that fails to confirm
-// one pulse in twenty, and checks the rules in NOTES.md after every minute.
+// one pulse in twenty, and checks the rules in NOTES.md after every minute. A second clock gets
+// the same ticks and reports, but shows London's time, and someone meddles with its hands.
 
-import townclock { Agreement, Driver, Span }
+import townclock { Agreement, Change, Driver, Settings, Span, SummerTime, Zone }
 import townclock/dial { Dial }
 import townclock/motor { Motor }
 import townclock/simulation { Town }
 
 const new_year = Moment.from_seconds(1_798_761_600)
 const minutes_in_year = 365 * 24 * 60
+
+const london = Zone {
+  summer_time: SummerTime {
+    begins: Change { month: 3, week: :last, weekday: :sunday, at: 1h },
+    ends: Change { month: 10, week: :last, weekday: :sunday, at: 1h },
+  },
+}
+
+const summer_begins = Moment.from_seconds(1_806_195_600)  // 2027-03-28T01:00Z
+const summer_ends = Moment.from_seconds(1_824_944_400)    // 2027-10-31T01:00Z
 
 data Broken { rule: Text, at: Moment }
 
@@ -36,11 +47,21 @@ fn confirm_vote(reports: [Span?; 5], agreement: Agreement<5>, town: Town<5>) {
   }
 }
 
+fn confirm_local_time(driver: Driver<5>, dial: Dial, town: Town<5>) {
+  offset = if summer_begins <= driver.now() < summer_ends { 1h } else { 0s }
+  confirm("the offset is London's", driver.offset() == offset, town)
+  if driver.pulses_owed() > 0 { return }
+
+  ahead = ((dial.shows - (driver.now() + offset).round_down(1m)) / 1m).floor_mod(720) * 1m
+  confirm("the hands are right or waiting", ahead <= 1h and ahead == driver.waiting_ahead(), town)
+}
+
 fn run_year(seed: Int) {
   start = new_year + (seed % 3 - 1) * 1m  // The clock starts a minute slow, right or a minute fast.
   var town = Town<5>.new(new_year, seed), driver = Driver<5>.new(start)
   var dial = Dial.new(start, 1m, seed)
   dial.fault_chance = 0.05
+  var local = Driver<5>.new(start, Settings { zone: london }), local_dial = copy dial, unsettled = 0
 
   var coasted = 0, accurate = 0, worst = 0s, lost_pulses = 0, lost_confirmations = 0
   for minute in 0..minutes_in_year {
@@ -62,6 +83,19 @@ fn run_year(seed: Int) {
     agreement = driver.poll(reports)
     confirm_vote(reports, agreement, town)
 
+    if minute % 10_000 == 9999 {
+      local_dial = Dial.new(start + minute / 10_000 * 97m, 1m, minute)
+      local_dial.fault_chance = 0.05
+      local.tell_hands(local_dial.past_twelve())
+    }
+
+    with Motor = edit local_dial { local.tick(counted) }
+    confirm("the verdicts are the same in London", local.poll(reports) == agreement, town)
+    confirm("so is the time", local.now() == driver.now(), town)
+    confirm("so is the rate", local.trim_ppb() == driver.trim_ppb(), town)
+    confirm_local_time(local, local_dial, town)
+    unsettled += Int(local.pulses_owed() > 0)
+
     error = (driver.now() - town.true_time).abs()
     coasted += Int(agreement.span is none)
     accurate += Int(error <= 50ms)
@@ -73,6 +107,7 @@ fn run_year(seed: Int) {
   confirm("each minute had one pulse", dial.steps_taken == (driver.now() - start) / 1m, town)
   confirm("pulses were lost", lost_pulses > 1000, town)
   confirm("confirmations were lost", lost_confirmations > 1000, town)
+  confirm("London was seldom owed a pulse", unsettled * 10 < minutes_in_year, town)
 
   Console.print("seed {seed}: coasted {coasted} min, within 50 ms {accurate} min, worst {worst}")
   confirm("it had to coast", coasted > 0, town)
