@@ -1,31 +1,43 @@
-// Keeps a clock through a simulated year, polling five references every minute. It starts 40
-// seconds fast. For a real clock, replace the Town with your own counter and receivers, and the
+// Keeps a clock in London through a simulated year, polling five references every minute. It starts
+// 40 seconds fast. For a real clock, replace the Town with your own counter and receivers, and the
 // Dial with your own provider of Motor.
 
-import townclock { Agreement, Driver, Settings }
+import townclock { Agreement, Change, Driver, Settings, SummerTime, Zone }
 import townclock/dial { Dial }
 import townclock/motor { Motor }
 import townclock/simulation { Town }
 
 const new_year = Moment.from_seconds(1_798_761_600)
 
+const london = Zone {
+  standard_offset: 0s,
+  summer_time: SummerTime {
+    begins: Change { month: 3, week: :last, weekday: :sunday, at: 1h },
+    ends: Change { month: 10, week: :last, weekday: :sunday, at: 1h },
+  },
+}
+
 // What happened between two rows of the table.
 data Tally { rejected: Int = 0, coasted: Int = 0 }
 
 fn main() {
-  settings = Settings { slew_limit: 1000, step: 1m }
+  settings = Settings { slew_limit: 1000, step: 1m, zone: london }
   start = new_year + 40s
   var driver = Driver<5>.new(start, settings)
-  var dial = Dial.new(start, settings.step)
+  var dial = Dial.new(start + driver.offset(), settings.step)
   var town = Town<5>.new(new_year, 1)
 
-  print_row(["true time", "hands", "error ms", "drift ppm", "trim ppm", "rejected", "coasted"])
+  print_row(["true UTC", "hands", "error ms", "drift ppm", "trim ppm", "rejected", "coasted"])
   var tally = Tally {}
   for minute in 1..=365 * 24 * 60 {
+    (offset, showed) = (driver.offset(), dial.past_twelve())
+
     // Tick first, since the reports are taken to be about the time of the latest tick.
     elapsed = town.wait(1m)
     with Motor = edit dial { driver.tick(elapsed) }
     tally.add(driver.poll(town.reports()))
+
+    if driver.offset() != offset { print_change(driver, offset, showed, dial) }
 
     if has_row(minute) {
       print_state(driver, town, dial, tally)
@@ -33,7 +45,7 @@ fn main() {
     }
   }
 
-  Console.print("The hands took {dial.steps_taken} steps, and show {dial.shows}.")
+  Console.print("The hands took {dial.steps_taken} steps, and show {on_dial(dial.past_twelve())}.")
   Console.print("The reported time is {driver.now()}.")
 }
 
@@ -49,14 +61,32 @@ fn has_row(minute: Int) -> Bool {
 
 fn print_state(driver: Driver<5>, town: Town<5>, dial: Dial, tally: Tally) {
   print_row([
-    "{town.true_time}"[5..16].replace("T", " "),
-    copy "{dial.shows}"[11..16],
+    day_and_time(town.true_time),
+    on_dial(dial.past_twelve()),
     "{(driver.now() - town.true_time).ms()}",
     town.oscillator.drift_ppm().to_fixed(1),
     (F64(driver.trim_ppb()) / 1000.0).to_fixed(1),
     "{tally.rejected}",
     "{tally.coasted}",
   ])
+}
+
+fn print_change(driver: Driver<5>, old_offset: Duration, showed: Duration, dial: Dial) {
+  verb = if driver.offset() > old_offset { "begins" } else { "ends" }
+  hands = if driver.waiting_ahead() > 0s {
+    "wait at {on_dial(dial.past_twelve())}, {driver.waiting_ahead() / 1m} minutes ahead"
+  } else {
+    "go from {on_dial(showed)} to {on_dial(dial.past_twelve())}"
+  }
+
+  Console.print("{day_and_time(driver.now())}  Summer time {verb}, and the hands {hands}.")
+}
+
+fn day_and_time(moment: Moment) -> Text { "{moment}"[5..16].replace("T", " ") }
+
+fn on_dial(past_twelve: Duration) -> Text {
+  hour = if past_twelve < 1h { 12 } else { past_twelve / 1h }
+  "{hour}:{(past_twelve / 1m % 60).zero_pad(2)}"
 }
 
 fn print_row(cells: [Text]) {
