@@ -11,7 +11,7 @@ must only panic explicitly
 
 import ./motor { Motor, Step }
 import ./src/drift { Drift }
-import ./src/hands { Hands }
+import ./src/hands { Hands, on_dial }
 import ./src/marzullo { encloses_majority, has_majority, is_fair, is_plausible, supports }
 import ./src/steering {
   SteeredClock, chases_estimate, checks_forecast, closes_by, cuts_lag, follows_span, is_part_of,
@@ -57,13 +57,17 @@ pub data Settings {
 pub type Driver<n> { clock: SteeredClock, zone: Zone, hands: Hands }
   claim every pub method { @now() >= (old self).now() }
   claim every pub method { @coast_limit() == (old self).coast_limit() }
+  claim every pub method {
+    identical(@zone, old @zone) and @hands.step == old @hands.step
+  }
 
 // Starts a clock at a time in UTC, and assumes that its hands are right for that. The reported time
 // never jumps from there, so it should be roughly right.
 pub fn Driver.new<n>(start: Moment, settings: Settings = Settings {}) -> Driver<n> {
   claim result.now() == start and result.slew_limit() == settings.slew_limit
   claim result.coast_limit() == settings.coast_limit
-  claim result.hands.step == settings.step
+  claim result.hands.step == settings.step and identical(result.zone, settings.zone)
+  claim result.hands_show().micros() == on_dial(result.local_micros(), settings.step)
   claim result.lag() == 0s and result.pulses_owed() == 0
   claim result.exact_time() == start.micros() * 1_000_000_000 and result.clock.exact_lag() == 0
   claim identical(result.clock.drift, Drift.new(settings.drift_limit))
@@ -78,7 +82,7 @@ pub fn Driver.new<n>(start: Moment, settings: Settings = Settings {}) -> Driver<
 // Runs the clock on by what the oscillator has counted since the last tick, and sends the motor
 // the pulses that are then due. If it fails, nothing has changed.
 pub fn Driver.tick<n>(edit self, elapsed: Duration) fails TickError uses Motor {
-  claim @slew_limit() == (old self).slew_limit() and @hands.step == old @hands.step
+  claim @slew_limit() == (old self).slew_limit()
   claim if succeeds {
     is_within_limit(@exact_time() - (old self).exact_time(), elapsed.micros(), @slew_limit())
   } else {
@@ -113,13 +117,20 @@ pub fn Driver.tick<n>(edit self, elapsed: Duration) fails TickError uses Motor {
   claim if elapsed < 0s { fails }
   claim if elapsed >= 0s and (old self).now().micros() + 2 * elapsed.micros() < 1 << 59 { succeeds }
 
-  // It sends all the pulses that are owed, unless the motor stops them.
+  // It sends the pulses that are owed at the new time, unless the motor stops them.
+  claim @hands.position
+    == (old @hands).position_after(Motor.pulse.calls.count(call => call.result is :confirmed))
+  claim if succeeds {
+    @pulses_owed() + Motor.pulse.calls.count(call => call.result is :confirmed)
+      == (old @hands).owed(@local_time())
+  }
+
   claim if succeeds {
     @pulses_owed() == 0 or last Motor.pulse returned :unconfirmed
   }
 
-  // No pulse is sent early, even one that goes unconfirmed.
-  claim every Hands.catch_up(_, time) returned _ { time == @local_time() }
+  // No pulse is sent that isn't owed, even one that goes unconfirmed.
+  claim every Hands.catch_up(_, time) returned _ { time.micros() == @local_micros() }
   claim never uses Motor except [Hands.catch_up]
 
   // A jammed motor can't hold the tick up, and one that needs a rest gets it.
@@ -190,7 +201,12 @@ pub fn Driver.poll<n>(edit self, reports: [Span?; n]) -> Agreement<n> {
 
 // Tells the driver what the hands really show, as a time past twelve. Whole turns and any part of a
 // step are dropped, and any unconfirmed pulse is forgotten. The next tick acts on it.
-pub fn Driver.tell_hands<n>(edit self, shows: Duration) { @hands = Hands.new(shows, @hands.step) }
+pub fn Driver.tell_hands<n>(edit self, shows: Duration) {
+  claim @hands_show().micros() == on_dial(shows.micros(), @hands.step) and not @hands.is_in_doubt
+  claim identical(@clock, old @clock) and Motor.pulse never called
+
+  @hands = Hands.new(shows, @hands.step)
+}
 
 // Returns the reported time, which is UTC.
 pub fn Driver.now<n>(self) -> Moment {
@@ -217,19 +233,35 @@ pub fn Driver.trim_ppb<n>(self) -> Int {
   @clock.trim_ppb()
 }
 
-// Returns how many pulses are due but unconfirmed. It's 0 unless the motor is in trouble.
+// Returns how many pulses are due but unconfirmed. After a tick, it's 0 unless the motor is in
+// trouble.
 pub fn Driver.pulses_owed<n>(self) -> Int {
-  claim result >= 0
+  // After any unconfirmed pulse, the rest bring the hands round to be right, unless they're to
+  // wait.
+  spec ahead = @hands.ahead_of(@local_micros())
+  claim (result - Int(@hands.is_in_doubt)) * @hands.step.micros()
+    == if ahead <= 1h.micros() { 0 } else { 12h.micros() - ahead }
+
+  claim 0 <= result * @hands.step.micros() <= 11h.micros()
 
   @hands.owed(@local_time())
 }
 
 // Returns what the hands show, going by the confirmed pulses, as a time past twelve.
-pub fn Driver.hands_show<n>(self) -> Duration { @hands.shows() }
+pub fn Driver.hands_show<n>(self) -> Duration {
+  claim result.micros() == @hands.position * @hands.step.micros() and 0s <= result < 12h
+
+  @hands.shows()
+}
 
 // Returns how far ahead of the right step the hands are waiting, which is 0 if they aren't. It's
 // counted from the step that any unconfirmed pulse leads to.
-pub fn Driver.waiting_ahead<n>(self) -> Duration { @hands.waiting_ahead(@local_time()) }
+pub fn Driver.waiting_ahead<n>(self) -> Duration {
+  spec ahead = @hands.ahead_of(@local_micros())
+  claim result.micros() == if ahead <= 1h.micros() { ahead } else { 0 }
+
+  @hands.waiting_ahead(@local_time())
+}
 
 // Returns the time that the hands should show, counted from the start of 1970.
 fn Driver.local_time<n>(self) -> Duration { @zone.local_time(@now()) }
@@ -243,3 +275,10 @@ pub spec fn Driver.drift_limit<n>(self) -> Ppm { @clock.drift.limit }
 pub spec fn Driver.slew_limit<n>(self) -> Ppm { @clock.slew_limit }
 pub spec fn Driver.coast_limit<n>(self) -> Duration { @clock.coast_limit }
 pub spec fn Driver.last_confirmed_step<n>(self) -> Int { @hands.position }
+pub spec fn Driver.is_in_doubt<n>(self) -> Bool { @hands.is_in_doubt }
+pub spec fn Driver.step<n>(self) -> Step { @hands.step }
+pub spec fn Driver.local_micros<n>(self) -> Int { @now().micros() + @offset().micros() }
+
+pub spec fn Driver.keeps_same_time<n>(self, other: Driver<n>) -> Bool {
+  identical(@clock, other.clock)
+}

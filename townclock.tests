@@ -572,7 +572,7 @@ test "the hands follow the model, and never affect the time" (actions: List<Acti
   var driver = Driver<1>.new(start, Settings { step: step * 1m, zone })
   var plain = Driver<1>.new(start, Settings { step: 1h })
   var model = Model { step, shows: minute_on_dial((start + zone.offset_at(start)).micros(), step) }
-  var motor = ScriptedMotor { fates: [], position: model.shows / step }
+  var motor = ScriptedMotor { fates: [], position: model.shows / step, steps_per_turn: 720 / step }
   for action in actions {
     var fault = 0, seen = 0
     match action {

@@ -52,15 +52,16 @@ test "a bad motor loses and doubles nothing" (start_second: i16, ticks: List<u16
 
 test "no run of four lost pulses or confirmations loses or doubles a step" {
   fates: List<Fate> = [each(Fate.all), each(Fate.all), each(Fate.all), each(Fate.all)]
-  var minute = each(-3, 0), motor = ScriptedMotor { fates, position: minute }
+  var minute = each(-3, 0), motor = ScriptedMotor { fates, position: minute.floor_mod(720) }
   var hands = Hands.new(minute * 1m, 1m)
   for wait in [1, 0, 3, 1, 0, 0] {  // A call stops at a fault, so there are calls to spare.
     minute += wait
     with Motor = edit motor { hands.catch_up(minute * 1m) }
-    expect (motor.position - hands.position).floor_mod(720) <= 1 and motor.position <= minute
+    expect (motor.position - hands.position).floor_mod(720) <= 1
+    expect (minute - motor.position).floor_mod(720) <= 5  // They're never ahead.
   }
 
-  expect motor.position == minute and hands.position == minute.floor_mod(720)
+  expect motor.position == minute.floor_mod(720) and hands.position == motor.position
 
   // Each fault cost one more pulse, and there were no others.
   expect motor.pulses == 5 + fates.count(fate => fate is not :works)

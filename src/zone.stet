@@ -22,6 +22,8 @@ const days_per_cycle = 146_097
 
 // Returns what's added to a moment to make local time.
 pub fn Zone.offset_at(self, moment: Moment) -> Duration {
+  claim result == @standard_offset or (@summer_time is not none and result == @standard_offset + 1h)
+
   summer = @summer_time else return @standard_offset
   standard = (moment - Moment.epoch() + @standard_offset).micros()
 
@@ -34,6 +36,8 @@ pub fn Zone.offset_at(self, moment: Moment) -> Duration {
 // Returns local time, counted from the start of 1970. A Moment couldn't hold it at either end of
 // time.
 pub fn Zone.local_time(self, moment: Moment) -> Duration {
+  claim result.micros() == moment.micros() + @offset_at(moment).micros()
+
   moment - Moment.epoch() + @offset_at(moment)
 }
 
@@ -53,6 +57,14 @@ fn Change.has_come(self, date: Date, time_of_day: Duration) -> Bool {
 
 // Returns the day of the month that the change falls on.
 fn Change.day_in(self, year: Year) -> Int {
+  claim 1 <= result <= time.days_in_month(year, @month)
+  claim Date { year, month: @month, day: result }.weekday() == Int(@weekday) + 1
+  claim if @week is :last {
+    result + 7 > time.days_in_month(year, @month)
+  } else {
+    (result - 1) / 7 == Int(@week)
+  }
+
   earliest = if @week is :last { time.days_in_month(year, @month) - 6 } else { 7 * Int(@week) + 1 }
   weekday = Date { year, month: @month, day: earliest }.weekday()
   earliest + (Int(@weekday) + 1 - weekday).floor_mod(7)
