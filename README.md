@@ -1,5 +1,5 @@
 # townclock
-A Stet package that drives a town-hall clock from a drifting oscillator and several time references, any of which may be confidently wrong. It finds the span of time that most of them support by Marzullo's algorithm, rejects those that miss it, runs the clock slightly fast or slow to close the error, and sends step pulses to the hands. With no majority it coasts, at the rate that it has learned for the oscillator, and finishes only a small correction.
+A Stet package that drives a town-hall clock from a drifting oscillator and several time references, any of which may be confidently wrong. It finds the span of time that most of them support by Marzullo's algorithm, rejects those that miss it, runs the clock slightly fast or slow to close the error, and sends step pulses to the hands, which show local time. With no majority it coasts, at the rate that it has learned for the oscillator, and finishes only a small correction.
 
 ## Using it
 Add it to your project with `stet add PATH/TO/THIS/FOLDER town/townclock`.
@@ -36,22 +36,60 @@ fn main() {
 
 | Call | What it does |
 |-|-|
-| `Driver<n>.new(start, settings)` | Starts a clock with n references, at the time that its hands show. |
+| `Driver<n>.new(start, settings)` | Starts a clock with n references at a time in UTC, and assumes that its hands are right. |
 | `tick(elapsed)` | Runs the clock on by what the oscillator counted, and pulses the motor. It fails, changing nothing, if that's negative or would run past the last Moment. |
 | `poll(reports)` | Takes a Span, or `none`, from each reference, and returns the agreed span and a verdict on each. The reports must be about the moment of the latest tick, so widen them by any delay. |
-| `now()` | Returns the reported time. |
+| `tell_hands(shows)` | Tells the driver what the hands really show, as a time past twelve. It forgets any unconfirmed pulse, and sends nothing until the next tick. |
+| `now()`, `offset()` | Return the reported time, which is UTC, and what's added to it to make local time. |
+| `hands_show()`, `waiting_ahead()` | Return what the hands show by their confirmed pulses, as a time past twelve, and how far ahead they're waiting, or 0. |
 | `lag()`, `trim_ppb()`, `pulses_owed()` | Return the error that's left to close, the learned correction to the rate, and the pulses that are due but unconfirmed. |
 
-`Settings` has `slew_limit` (1000 ppm, or 3.6 seconds an hour), `drift_limit` (200 ppm), `step` (one minute) and `coast_limit` (10 seconds). The reported time never jumps, so start it roughly right: by default, an error of a minute takes 17 hours to close.
+`Settings` has `slew_limit` (1000 ppm, or 3.6 seconds an hour), `drift_limit` (200 ppm), `step` (one minute, and it has to divide an hour), `coast_limit` (10 seconds) and `zone` (UTC). The reported time never jumps, so start it roughly right: by default, an error of a minute takes 17 hours to close.
 
 A poll with no majority cuts the error that's left to close down to `coast_limit` and forgets the rest, in case the last majority lied. The next majority steers in full. Only a poll cuts a correction, so go on polling through an outage. If your references only come in briefly, set `coast_limit` above what the oscillator can drift between visits, or the clock may never catch up.
 
 A majority is of all the references, silent ones included. While some are silent, a liar can complete one, and so move the time anywhere within what the honest reports allow: with two of five silent and two good to ±1 s, the fifth can put the clock a second off. It can't teach a rate that's far wrong. The price is that the rate is learned more slowly when some are silent and the rest are coarse or disagree.
 
-Pulses alternate in polarity, and a positive one brings the hands to an even step, counted from 1970. **Your motor has to ignore a pulse of the same polarity as the last one that moved it,** as a tower clock's does. Then it can answer `:unconfirmed` whenever it's busy or unsure, and the next tick repeats that pulse. Tick only one driver for each motor: a copy keeps its own count of the steps, and would send them again.
+Pulses alternate in polarity, and a positive one brings the hands to an even step, counted from twelve o'clock. **Your motor has to ignore a pulse of the same polarity as the last one that moved it,** as a tower clock's does. Then it can answer `:unconfirmed` whenever it's busy or unsure, and the next tick repeats that pulse. Tick only one driver for each motor: a copy keeps its own count of the steps, and would send them again.
+
+## Local time, and putting the hands right
+A `Zone` has a `standard_offset`, in whole minutes from -12 to +14 hours, and may have a `summer_time`, which adds an hour. Give both changes in **standard** time, in different months: London's summer ends at 01:00, though its clocks then say 2:00.
+
+The dial has twelve hours, and whole turns don't count. Hands that are ahead by an hour or less wait for local time. Any other wrong hands go forward, and one tick sends all their pulses, which can be eleven hours' worth. An unconfirmed pulse is repeated first, even if the hands are then to wait.
+
+Store `hands_show()` after each tick. After a power cut, start a new driver at the time in UTC, from a reference or a clock with a battery, and tell it what you stored:
+
+```stet
+import town/townclock { Change, Driver, Settings, SummerTime, Zone }
+import town/townclock/dial { Dial }
+import town/townclock/motor { Motor }
+
+const london = Zone {
+  standard_offset: 0s,
+  summer_time: SummerTime {
+    begins: Change { month: 3, week: :last, weekday: :sunday, at: 1h },
+    ends: Change { month: 10, week: :last, weekday: :sunday, at: 1h },
+  },
+}
+
+fn main() {
+  noon = Moment.from_seconds(1_800_014_400)
+  stored = 9h + 14m  // This was `hands_show()` before the power went.
+  var dial = Dial.new(noon - 2h - 45m, 1m)  // An unconfirmed pulse had moved the hands to 9:15.
+
+  var driver = Driver<3>.new(noon, Settings { zone: london })
+  driver.tell_hands(stored)
+  Console.print("{driver.pulses_owed()} owed")  // 166 owed
+
+  with Motor = edit dial { driver.tick(0s) }
+  Console.print("{dial.steps_taken} steps to {dial.shows}")  // 165 steps to 2027-01-15T12:00:00.000Z
+}
+```
+
+A reading that's one step behind does no lasting harm, since the motor ignores the first pulse. If the power went partway through a run of pulses, the stored reading may be further out, and the driver can't know. Then read the dial, and tell it that.
 
 ## The demo
-`townclock/simulation` has a town with a wandering oscillator and references that go silent, stick, creep, conspire and report nonsense. `townclock/dial` has simulated hands. demo/main.stet runs a year of them, polling five references every minute, in about a tenth of a second:
+`townclock/simulation` has a town with a wandering oscillator and references that go silent, stick, creep, conspire and report nonsense. `townclock/dial` has simulated hands. demo/main.stet runs a year of them in London, with both changes of summer time, polling five references every minute, in about a fifth of a second:
 
     stet build demo/main.stet -o tmp/demo && tmp/demo
 
@@ -75,18 +113,23 @@ Pulses alternate in polarity, and a positive one brings the hands to an even ste
 - One poll changes it by at most a fortieth of that limit, and only in the direction that the estimate moved. A move of over four times what the limit allows since the last one teaches nothing.
 - A minority can't teach a rate that's far wrong, and nor can a wrong start. So long as, in every poll that has a majority, fewer than half of all the references give a report that misses the true time, however many of the rest are silent, the learned rate never gets further from the range that the oscillator wanders in than it has been, by more than a twentieth of `drift_limit` (10 ppm by default).
 
+**Local time**
+- `offset()` is the standard offset, or an hour more in a zone that has summer time. The day that's worked out for a change is the right one of that weekday in its month. Applying it to a moment is only tested.
+- Neither the zone, the step, the motor's faults nor what you tell the driver changes the reported time, a verdict, the learned rate or whether a tick is accepted.
+
 **The hands**
-- Each pulse is for the step after the last confirmed one, has that step's polarity, and isn't sent before that step's time. A tick that succeeds sends all that are due, but stops at the first that's unconfirmed.
-- `pulses_owed()` is exactly the steps from the last confirmed one to the reported time.
-- Whichever pulses and confirmations are lost, the hands are never ahead of the reported time. They're behind it by `pulses_owed()` or one step less, so they're right whenever that's 0.
+- A new driver counts its hands as right. Telling it replaces that count with your reading, less whole turns and any part of a step, forgets any unconfirmed pulse and sends nothing.
+- Counting from the step that any unconfirmed pulse leads to, hands that are up to an hour ahead wait, and `waiting_ahead()` is how far. `pulses_owed()` is exactly that unconfirmed pulse, and the steps that bring any other hands forward to be right.
+- Each pulse is owed, is for the step after the last confirmed one, and has that step's polarity. A tick that succeeds sends all that are owed, but stops at the first that's unconfirmed.
+- Whichever pulses and confirmations are lost, so long as what you told the driver was true, the hands really show `hands_show()`, or a step more while a pulse is owed. Whenever none is owed, they show local time, or are `waiting_ahead()` ahead of it, which is at most an hour.
 
 **Memory and panics**
-- Starting a driver, polling and ticking allocate nothing, even when pulses are sent. The compiler checks this.
-- Every poll and tick ends, and no call on a driver can panic, whatever the references report.
+- Starting a driver, polling, ticking and telling allocate nothing, even when pulses are sent. The compiler checks this.
+- Every poll and tick ends, and no call on a driver can panic, whatever the references report, the zone is or you tell it.
 
 ## Where the proofs stop
 - The sweep, each step of the steering, and the pulses are proved for any number of references. The generic layer that joins them, with its claims on `Driver`, is proved for 1, 3, 5 and 16, and that it can't panic for 1, 3 and 16. The laws about a whole run of calls (proved.stet) are proved for 5.
-- Where the hands really are is proved on a model, src/simulated/scripted_motor.stet. Your motor has to behave as that does: it starts at the time that you gave, ignores a repeated polarity, never acts on a pulse after it has answered, and never confirms a pulse that it lost.
+- Where the hands really are is proved on a model, src/simulated/scripted_motor.stet. Your motor has to behave as that does: its hands start right or where you told the driver, and it ignores a repeated polarity, never acts on a pulse after it has answered, and never confirms a pulse that it lost.
 - Your motor may allocate, panic or never return. The proofs don't cover what it does.
 - The law on a wrong rate says nothing about a run in which half or more of the references lied in a poll that had a majority. That the rate recovers from that is only tested.
 - The limits on learning would also hold of a driver that learned nothing, and nothing is proved about how close the reported time is to the true time.
@@ -94,9 +137,11 @@ Pulses alternate in polarity, and a positive one brings the hands to an even ste
 ## What's only tested
 - How much a correction teaches, and that the drift is learned well enough to coast on, by three good references in five as well as by all five. A minority that keeps the span wide can delay that, and while others are silent it can do so by one wide report.
 - Where inside the span a corrected estimate lands, and the default settings.
+- Which moments are in summer time. The tests compare them with a calendar of their own, for each week and weekday of February from 1970 to 9999, and for drawn rules until 2110. The proofs about the hands take `offset()` as local time's.
+- That a clock in UTC that's under eleven hours behind gets the pulses that it did before the dial had twelve hours.
 - Accuracy. In each of six simulated years (test/year.stet), the clock is within 50 ms for over 95% of the time, and after the first day it's never 3 seconds off. That's no bound on other years, since a majority that tells the same lie is believed.
 - Speed. Each of those years has to take under ten seconds.
 - The simulated town and dial, including that they really have each fault that the other tests rely on.
 
 ## What's checked at run time
-Unless your own program proves them, a limit outside 0 to 1,000,000 ppm, a negative `coast_limit` or a step that isn't positive panics where you build the `Settings`, and a negative time panics in `Town.wait`.
+Unless your own program proves them, a limit outside 0 to 1,000,000 ppm, a negative `coast_limit`, a step that doesn't divide an hour or a zone that breaks its rules panics where you build the `Settings` or that part of them, and a negative time panics in `Town.wait`.
