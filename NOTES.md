@@ -1,7 +1,7 @@
 # Notes
 
 ## Open questions about the spec
-None.
+1. May the preferred reference take the estimate out of the accepted span, or keep it out? The ticket says to steer by its report, but a report only has to touch the span to be accepted. Beside two honest reports of ±500 ms, one liar's +400 ms to +1 h would put the clock 800 ms off, and a very wide report would leave it to drift for ever. Rule 5 forbids that, so for now the estimate stops at the span's nearer edge. The driver can't tell who is honest, so that holds for an honest preferred reference too.
 
 ## Rules that must always hold
 1. The clock never goes backwards.
@@ -13,10 +13,15 @@ None.
 7. Memory stays fixed, however long the clock runs, and no call can crash the driver.
 8. From a poll with no majority until the next majority, the clock stays within `coast_limit` of where the learned rate alone would take it, if the slew limit has room for that rate.
 9. Neither the zone nor anything about the hands ever changes the reported time, a verdict or the learned rate.
+10. With `prefers_first` off, or in a poll that doesn't accept the first reference, a poll does just what it would if there were no such switch.
+11. That switch never changes the accepted span or a verdict.
+12. When the preferred reference is honest, and so are most of the references, a poll never moves the estimate further from the true time.
 
 ## Other rules
 - A majority is of all the references, silent ones included. So two answers out of five never steer the clock, even if they agree.
-- The estimate of the time stays put while it's inside the span. Otherwise it moves toward the middle, but only so far that it can't end up further from the true time. So the clock is as accurate as its references claim to be, and may be no better.
+- A poll steers by the accepted span, or by the first reference's report if `prefers_first` is on and the poll accepts that reference. The switch is off by default, and the preferred reference has one vote, like the rest.
+- The estimate of the time stays put while it's inside what the poll steers by. Otherwise it moves toward the middle of that, going no further inside than it was outside. So the clock is as accurate as that span or report claims to be, and may be no better.
+- If steering by the preferred report would leave the estimate outside the accepted span, it goes to the span's nearer edge instead. The correction is closed, cut by a coast and learned from like any other, and it still takes all the references to bear out a rate.
 - The slew limit is measured against the oscillator, since the driver can't know the true rate of time.
 - The rules hold for the life of one driver, and nothing is saved. A new driver starts at the time that it's given, so it can report an earlier time than the last one did, and has to learn the rate again. It assumes that the hands are right until it's told otherwise.
 - A poll with no majority cuts the error that's left to close down to `coast_limit`, on the same side, and forgets the rest, whether the references were silent or disagreed. It never moves the reported time or the hands, or changes the learned rate. The next majority steers in full, and with ticks alone a correction runs to its end.
