@@ -51,12 +51,17 @@ pub data Settings {
 
   // The local time that the hands show. The reported time is UTC, whatever this is.
   zone: Zone = Zone {},
+
+  // Whether to steer by the first reference's report, within the accepted span, whenever a poll
+  // accepts it. Turn it on if that reference is much finer than the rest, and seldom wrong.
+  prefers_first: Bool = false,
 }
 
 // The driver of a clock that has n references. It holds no memory but its own few fields.
-pub type Driver<n> { clock: SteeredClock, zone: Zone, hands: Hands }
+pub type Driver<n> { clock: SteeredClock, prefers_first: Bool, zone: Zone, hands: Hands }
   claim every pub method { @now() >= (old self).now() }
   claim every pub method { @coast_limit() == (old self).coast_limit() }
+  claim every pub method { @prefers_first == old @prefers_first }
   claim every pub method {
     identical(@zone, old @zone) and @hands.step == old @hands.step
   }
@@ -66,6 +71,7 @@ pub type Driver<n> { clock: SteeredClock, zone: Zone, hands: Hands }
 pub fn Driver.new<n>(start: Moment, settings: Settings = Settings {}) -> Driver<n> {
   claim result.now() == start and result.slew_limit() == settings.slew_limit
   claim result.coast_limit() == settings.coast_limit
+  claim result.prefers_first == settings.prefers_first
   claim result.hands.step == settings.step and identical(result.zone, settings.zone)
   claim result.hands_show().micros() == on_dial(result.local_micros(), settings.step)
   claim result.lag() == 0s and result.pulses_owed() == 0
@@ -74,6 +80,7 @@ pub fn Driver.new<n>(start: Moment, settings: Settings = Settings {}) -> Driver<
 
   Driver {
     clock: SteeredClock.new(start, settings.slew_limit, settings.drift_limit, settings.coast_limit),
+    prefers_first: settings.prefers_first,
     zone: settings.zone,
     hands: Hands.new(settings.zone.local_time(start), settings.step),
   }
@@ -160,15 +167,24 @@ pub fn Driver.poll<n>(edit self, reports: [Span?; n]) -> Agreement<n> {
     }
   }
 
-  // Nor can the rest of them then push the estimate further from the true time.
+  // Nor can the rest of them then push the estimate further from the true time, unless the poll
+  // follows a preferred reference that's wrong.
+  spec is_followed = (old @prefers_first) and n > 0 and result.verdicts[0] is :accepted
   claim every truth: Moment {
-    if has_majority(reports, truth) {
+    if has_majority(reports, truth) and (not is_followed or supports(reports[0], truth)) {
       @clock.estimate_error(truth) <= (old @clock).estimate_error(truth)
     }
   }
 
   // A majority always steers. It changes the learned rate by at most a fortieth of the limit.
-  claim if result.span is some(span) { follows_span(old @clock, span, @clock) }
+  claim if result.span is some(span) {
+    if is_followed {
+      reports[0] is some(report) and follows_span(old @clock, span, report, @clock)
+    } else {
+      follows_span(old @clock, span, span, @clock)
+    }
+  }
+
   claim (@trim_ppb() - (old self).trim_ppb()).abs() * 40 <= @clock.drift.limit * 1000
 
   // What it confirms about the rate is right for any true time at which the liars are a minority.
@@ -191,7 +207,9 @@ pub fn Driver.poll<n>(edit self, reports: [Span?; n]) -> Agreement<n> {
 
   agreement = marzullo.agree(reports)
   if agreement.span is some(span) {
-    @clock.steer(span, marzullo.plausible_span(reports, span))
+    is_preferred = @prefers_first and agreement.verdicts.first() is some(:accepted)
+    guide = if is_preferred and reports[0] is some(report) { report } else { span }
+    @clock.steer(span, guide, marzullo.plausible_span(reports, span))
   } else {
     @clock.coast()
   }

@@ -149,6 +149,113 @@ test "a liar who stretches the span can't pull a right clock toward its middle" 
   expect driver.lag() == 0s
 }
 
+const preferring = Settings { prefers_first: true }
+
+// A report whose ends are counted from noon.
+fn between(earliest: Duration, latest: Duration) -> Span? {
+  Span { earliest: noon + earliest, latest: noon + latest }
+}
+
+const half_second = between(-500ms, 500ms)
+
+test "the clock steers by a preferred reference, though it's already inside the span" {
+  var driver = Driver<3>.new(noon, preferring), plain = Driver<3>.new(noon)
+  reports = [between(199ms, 201ms), half_second, half_second]
+  agreement = driver.poll(reports)
+  expect agreement.span == half_second and agreement.verdicts == [Verdict.accepted; 3]
+  expect driver.now() == noon and driver.lag() == 200ms and driver.trim_ppb() == 0
+  expect plain.poll(reports) == agreement and plain.lag() == 0s
+
+  driver.tick(100s)
+  expect driver.lag() == 100ms
+  driver.tick(100s)
+  expect driver.lag() == 0s and driver.now() == noon + 3m + 20.2s
+}
+
+test "the estimate goes no further inside the preferred report than it was outside" {
+  (earliest, latest, lag) = each((-10ms, 30ms, 0s), (10ms, 50ms, 20ms), (-50ms, -10ms, -20ms))
+  var driver = Driver<3>.new(noon, preferring)
+  _ = driver.poll([between(earliest, latest), half_second, half_second])
+  expect driver.lag() == lag
+}
+
+test "the clock steers by the span if the preferred reference is rejected or silent" {
+  (first, verdict) = each<(Span?, Verdict)>(
+    (between(1999ms, 2001ms), :rejected),
+    (between(151ms, 149ms), :rejected),
+    (none, :silent),
+  )
+
+  var driver = Driver<3>.new(noon, preferring)
+  expect driver.poll([first, between(100ms, 300ms), between(100ms, 300ms)]).verdicts[0] == verdict
+  expect driver.lag() == 200ms
+}
+
+test "the preferred reference is no majority by itself" {
+  var driver = Driver<3>.new(noon, preferring)
+  agreement = driver.poll([between(199ms, 201ms), none, none])
+  expect agreement.span is none and agreement.verdicts == [Verdict.undecided, :silent, :silent]
+  expect driver.lag() == 0s
+}
+
+test "the preferred reference's correction stands when it goes silent" {
+  var driver = Driver<3>.new(noon, preferring)
+  _ = driver.poll([between(199ms, 201ms), half_second, half_second])
+  _ = driver.poll([none, half_second, half_second])
+  expect driver.lag() == 200ms
+}
+
+test "a coast cuts the preferred reference's correction" {
+  var driver = Driver<3>.new(noon, preferring)
+  _ = driver.poll([between(59.999s, 60.001s), between(59s, 61s), between(59s, 61s)])
+  expect driver.lag() == 60s
+  _ = driver.poll([none, none, none])
+  expect driver.lag() == 10s
+}
+
+test "a fine reference beside two coarse ones keeps the clock within 5 ms, if it's preferred" {
+  prefers_first = each(true, false)
+  var driver = Driver<3>.new(noon, Settings { prefers_first }), truth = noon
+  for _ in 0..1440 {
+    truth += 1m
+    driver.tick(60.003s)
+    if prefers_first { expect (driver.now() - truth).abs() <= 5ms }
+    _ = driver.poll([Span.around(truth, 1ms), Span.around(truth, 500ms), Span.around(truth, 500ms)])
+  }
+
+  if not prefers_first { expect driver.now() - truth > 490ms }
+}
+
+test "a preferred liar can't take the estimate out of the span, or keep it out" {
+  way = each(-1, 1)
+  (start, near, far, lands) = each(
+    (0s, 300ms, 600ms, 450ms),  // The report sticks out of the span, but the estimate doesn't.
+    (0s, 400ms, 1h, 500ms),     // The report alone would take it to 800 ms.
+    (0s, 500ms, 1h, 500ms),     // The report only touches the span.
+    (1m, 400ms, 1h, 500ms),     // The report alone would leave it where it is.
+    (2h, 400ms, 1h, 500ms),
+  )
+
+  var driver = Driver<3>.new(noon + way * start, preferring)
+  lie = between(min(way * near, way * far), max(way * near, way * far))
+  expect driver.poll([lie, half_second, half_second]).verdicts[0] is :accepted
+  expect driver.now() + driver.lag() == noon + way * lands
+}
+
+test "a preferred reference that reports all of time doesn't leave the clock to drift" {
+  forever = Duration.from_seconds(Int.max_value())
+  all_time = Span { earliest: Moment.epoch() - forever, latest: Moment.epoch() + forever }
+  var driver = Driver<3>.new(noon, preferring), truth = noon
+  for _ in 0..1440 {
+    truth += 1m
+    driver.tick(60.003s)
+    _ = driver.poll([all_time, says(truth), says(truth)])
+    expect (driver.now() + driver.lag() - truth).abs() <= 10ms
+  }
+
+  expect (driver.trim_ppb() + 50_000).abs() <= 100
+}
+
 test "a jammed motor doesn't hold up the time, and the hands catch up afterward" {
   var driver = Driver<1>.new(noon)
   Motor.pulse.answer_next(:unconfirmed)
@@ -398,7 +505,7 @@ test "a driver has nowhere to grow" {
 }
 
 test "a clock with no references coasts" {
-  var driver = Driver<0>.new(noon)
+  var driver = Driver<0>.new(noon, each(Settings {}, preferring))
   expect driver.poll([]).span is none
 }
 

@@ -140,11 +140,16 @@ pub spec fn closes_by(before: Int, femtos: Int, after: Int) -> Bool {
 // Says that `part` is on the same side as `whole`, and no larger.
 pub spec fn is_part_of(part: Int, whole: Int) -> Bool { min(whole, 0) <= part <= max(whole, 0) }
 
-// Says that the estimate is now inside the span, that it didn't move if it already was, and that
-// the rate learned no more than it should from the move.
-pub spec fn follows_span(before: SteeredClock, span: Span, after: SteeredClock) -> Bool {
-  earliest = span.earliest.micros() * 1_000_000_000
-  latest = span.latest.micros() * 1_000_000_000
+// Says that the estimate is now inside both the span and the guide, that it didn't move if it
+// already was, and that the rate learned no more than it should from the move.
+pub spec fn follows_span(
+  before: SteeredClock,
+  span: Span,
+  guide: Span,
+  after: SteeredClock,
+) -> Bool {
+  earliest = max(span.earliest, guide.earliest).micros() * 1_000_000_000
+  latest = min(span.latest, guide.latest).micros() * 1_000_000_000
 
   earliest <= after.estimate <= latest
     and learns_cautiously(before.drift, after.estimate - before.estimate, after.drift)
@@ -240,26 +245,31 @@ pub fn SteeredClock.advance(edit self, elapsed: Duration) fails TickError {
   @estimate = min(estimate, last_femto)
 }
 
-// Takes in the span that a majority agreed on. A liar may have helped to choose that, so only
-// `plausible`, which has the true time even then, can confirm a rate. The reported time only
-// responds in later ticks.
-pub fn SteeredClock.steer(edit self, span: Span, plausible: Span) {
-  require span.earliest <= span.latest
+// Steers by `guide`, which is the span that a majority agreed on or a report that overlaps it, and
+// ends up inside that span either way. A liar may have helped to choose both, so only `plausible`,
+// which has the true time even then, can confirm a rate. The reported time only responds in later
+// ticks.
+pub fn SteeredClock.steer(edit self, span: Span, guide: Span, plausible: Span) {
+  require span.overlaps(guide)
   claim @exact_time() == (old self).exact_time() and @slew_limit == old @slew_limit
-  claim follows_span(old self, span, self) and checks_forecast(old self, plausible, self)
+  claim follows_span(old self, span, guide, self) and checks_forecast(old self, plausible, self)
 
-  // Wherever in the span the true time is, the estimate ends up no further from it than it was, and
-  // within the span's width of it.
+  // Wherever in the span the true time is, the estimate ends up within the span's width of it. If
+  // it's in the guide too, the estimate ends up no further from it than it was.
   claim every truth: Moment {
     if span.earliest <= truth <= span.latest {
-      @estimate_error(truth) <= (old self).estimate_error(truth)
-        and @estimate_error(truth) <= (span.latest - span.earliest).micros() * 1_000_000_000
+      @estimate_error(truth) <= (span.latest - span.earliest).micros() * 1_000_000_000
+        and if guide.earliest <= truth <= guide.latest {
+          @estimate_error(truth) <= (old self).estimate_error(truth)
+        }
     }
   }
 
   @drift.confirm(@forecast.check(to_femtos(plausible.earliest), to_femtos(plausible.latest)))
 
-  estimate = corrected(@estimate, to_femtos(span.earliest), to_femtos(span.latest))
+  // A guide may be one liar's report, and reach far beyond what the honest references allow.
+  estimate = corrected(@estimate, to_femtos(guide.earliest), to_femtos(guide.latest))
+    .clamp(to_femtos(span.earliest), to_femtos(span.latest))
   @drift.learn(estimate - @estimate)
   @estimate = estimate
 }

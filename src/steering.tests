@@ -6,7 +6,7 @@ fn clock_at(start: Moment, slew_limit: Ppm = 1000) -> SteeredClock {
 }
 
 // Steers by a poll that every reference answered.
-fn SteeredClock.hear(edit self, span: Span) { @steer(span, span) }
+fn SteeredClock.hear(edit self, span: Span) { @steer(span, span, span) }
 
 test "a slow clock runs fast at the limit, and stops correcting when it has caught up" {
   var clock = clock_at(noon)
