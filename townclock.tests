@@ -256,6 +256,83 @@ test "a preferred reference that reports all of time doesn't leave the clock to 
   expect (driver.trim_ppb() + 50_000).abs() <= 100
 }
 
+type Digit = Int where -9 <= it <= 9
+
+// The rule for one poll, in whole milliseconds from noon. It walks the estimate a step at a time.
+fn model_estimate(start: Int, steers_by: Span, span: Span) -> Int {
+  middle = (steers_by.earliest + (steers_by.latest - steers_by.earliest) / 2 - noon).ms()
+  way = (middle - start).sign()
+
+  var at = start, outside = 0
+  while not steers_by.has(noon + at * 1ms) {
+    at += way
+    outside += 1
+  }
+
+  for _ in 0..outside {
+    if at != middle { at += way }
+  }
+
+  while noon + at * 1ms < span.earliest { at += 1 }
+  while noon + at * 1ms > span.latest { at -= 1 }
+  at
+}
+
+// The ends are few and close together, so reports often touch, tie or are the wrong way round.
+test "polls follow the model, and the switch never changes a span or a verdict" (
+  polls: List<[(Digit, Digit)?; 3]>,
+) {
+  var driver = Driver<3>.new(noon, preferring)
+  for ends in polls {
+    var reports: [Span?; 3] = [none; 3]
+    for i in 0..3 {
+      if ends[i] is some((from, to)) { reports[i] = between((from - 4) * 2ms, (to + 4) * 2ms) }
+    }
+
+    var plain = Driver<3> { ..driver, prefers_first: false }
+    start = driver.lag().ms()
+    agreement = driver.poll(reports)
+    expect plain.poll(reports) == agreement
+
+    if agreement.span is some(span) {
+      expect plain.lag() == model_estimate(start, span, span) * 1ms
+      if agreement.verdicts[0] is :accepted and reports[0] is some(report) {
+        expect driver.lag() == model_estimate(start, report, span) * 1ms
+      }
+    }
+
+    if agreement.verdicts[0] is not :accepted { expect driver.clock == plain.clock }
+  }
+}
+
+test "a preferred reference teaches the rate, once the coarse ones have borne it out" {
+  way = each(-1, 1)
+  var driver = Driver<3>.new(noon, preferring), truth = noon
+  for minute in 1..=7 * 1440 {
+    truth += 1m
+    driver.tick(1m + way * 3ms)
+    expect (driver.now() - truth).abs() <= 5ms
+    _ = driver.poll([Span.around(truth, 1ms), Span.around(truth, 500ms), Span.around(truth, 500ms)])
+    if minute == 5 * 60 { expect driver.trim_ppb() == -way * 5000 }
+  }
+
+  expect (driver.now() - truth).abs() <= 1ms and (driver.trim_ppb() + way * 50_000).abs() <= 100
+}
+
+test "a preferred liar who creeps across the span can't teach a wrong rate" {
+  way = each(-1, 1)
+  var driver = Driver<3>.new(noon, preferring), truth = noon
+  for minute in 0..1440 {
+    truth += 1m
+    driver.tick(1m)  // The oscillator is perfect.
+
+    // It gains 167 ppm, and each jump back is too large to unteach that.
+    lie = truth + way * (minute % 100 - 50) * 10ms
+    _ = driver.poll([Span.around(lie, 0s), Span.around(truth, 500ms), Span.around(truth, 500ms)])
+    expect driver.now() + driver.lag() == lie and driver.trim_ppb().abs() <= 10_000
+  }
+}
+
 test "a jammed motor doesn't hold up the time, and the hands catch up afterward" {
   var driver = Driver<1>.new(noon)
   Motor.pulse.answer_next(:unconfirmed)
@@ -448,8 +525,8 @@ test "three references that differ, or are coarse, still teach the rate" {
 // For some minutes, a minority creeps away from the true time, and some of the rest are silent.
 data Spell { minutes: u8, liars: u8, creep: i8, silent: u8, honest_error: u16 }
 
-fn expect_no_wrong_rate<n>(spells: [Spell]) {
-  var driver = Driver<n>.new(noon), truth = noon, lie = 0s
+fn expect_no_wrong_rate<n>(spells: [Spell], settings: Settings) {
+  var driver = Driver<n>.new(noon, settings), truth = noon, lie = 0s
   for spell in spells {
     liars = Int(spell.liars) % n.ceil_div(2)
     silent = Int(spell.silent) % (n - liars + 1)
@@ -472,10 +549,12 @@ fn expect_no_wrong_rate<n>(spells: [Spell]) {
 
 // The law in proved.stet is only for five references.
 test "no minority teaches a wrong rate, however many are silent" (spells: [Spell; 4]) {
-  expect_no_wrong_rate<3>(spells)
-  expect_no_wrong_rate<4>(spells)
-  expect_no_wrong_rate<6>(spells)
-  expect_no_wrong_rate<7>(spells)
+  for settings in [Settings {}, preferring] {  // The first reference is one of the liars.
+    expect_no_wrong_rate<3>(spells, settings)
+    expect_no_wrong_rate<4>(spells, settings)
+    expect_no_wrong_rate<6>(spells, settings)
+    expect_no_wrong_rate<7>(spells, settings)
+  }
 }
 
 test "a clock that was set wrong isn't taken for a drifting one, as its reference warms up" {

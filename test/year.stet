@@ -1,6 +1,7 @@
 // Runs simulated years of five references polled every minute, with a motor that fails to confirm
 // one pulse in twenty, and checks the rules in NOTES.md after every minute. A second clock gets
-// the same ticks and reports, but shows London's time, and someone meddles with its hands.
+// the same ticks and reports, but shows London's time, and someone meddles with its hands. A
+// third gets them too, and prefers its first reference, which misbehaves as often as the rest.
 
 import townclock { Agreement, Change, Driver, Settings, Span, SummerTime, Zone }
 import townclock/dial { Dial }
@@ -56,12 +57,38 @@ fn confirm_local_time(driver: Driver<5>, dial: Dial, town: Town<5>) {
   confirm("the hands are right or waiting", ahead <= 1h and ahead == driver.waiting_ahead(), town)
 }
 
+// Polls a clock that prefers its first reference, with reports that another clock has judged.
+fn confirm_preferring(
+  edit driver: Driver<5>,
+  reports: [Span?; 5],
+  agreement: Agreement<5>,
+  town: Town<5>,
+) {
+  before = driver.now() + driver.lag()
+  confirm("the switch changes no verdict", driver.poll(reports) == agreement, town)
+  span = agreement.span else return
+
+  estimate = driver.now() + driver.lag()
+  confirm("the estimate is inside the span", span.has(estimate), town)
+  if agreement.verdicts[0] is :accepted {
+    confirm("it's inside the preferred report", is_honest(reports[0], estimate), town)
+  }
+
+  truth = town.true_time
+  if is_honest(reports[0], truth) and reports.count(report => is_honest(report, truth)) >= 3 {
+    // Each reading of the estimate is rounded down to a microsecond.
+    confirm("it's no further off", (estimate - truth).abs() <= (before - truth).abs() + 1us, town)
+  }
+}
+
 fn run_year(seed: Int) {
   start = new_year + (seed % 3 - 1) * 1m  // The clock starts a minute slow, right or a minute fast.
   var town = Town<5>.new(new_year, seed), driver = Driver<5>.new(start)
   var dial = Dial.new(start, 1m, seed)
   dial.fault_chance = 0.05
   var local = Driver<5>.new(start, Settings { zone: london }), local_dial = copy dial, unsettled = 0
+  var preferring = Driver<5>.new(start, Settings { prefers_first: true })
+  var preferring_dial = Dial.new(start, 1m)
 
   var coasted = 0, accurate = 0, worst = 0s, lost_pulses = 0, lost_confirmations = 0
   for minute in 0..minutes_in_year {
@@ -95,6 +122,9 @@ fn run_year(seed: Int) {
     confirm("so is the rate", local.trim_ppb() == driver.trim_ppb(), town)
     confirm_local_time(local, local_dial, town)
     unsettled += Int(local.pulses_owed() > 0)
+
+    with Motor = edit preferring_dial { preferring.tick(counted) }
+    confirm_preferring(edit preferring, reports, agreement, town)
 
     error = (driver.now() - town.true_time).abs()
     coasted += Int(agreement.span is none)
