@@ -3,10 +3,10 @@
 
 import ./motor { Motor, Outcome, Polarity, Step }
 import ./src/hands { on_dial }
-import ./src/marzullo { has_majority, is_plausible }
+import ./src/marzullo { has_majority, is_plausible, majority_has_honest, supports }
 import ./src/steering { closes_by, is_part_of }
 import ./src/simulated/scripted_motor { ScriptedMotor }
-import ./townclock { Driver, Settings, Span, Zone }
+import ./townclock { Agreement, Driver, Settings, Span, Zone }
 
 pub type Event = tick(Duration) | poll([Span?; 5])
 
@@ -127,6 +127,53 @@ pub fn run_outage(edit driver: Driver<5>, first_poll: [Span?; 5], events: [Event
 
   _ = driver.poll(first_poll)
   coast(edit driver, events)
+}
+
+// Whatever state two clocks are in, and whichever prefers its first reference, they give the same
+// span and verdicts. If they kept the same time they still do, unless that reference is accepted
+// and only one of them prefers it.
+pub fn poll_pair(
+  edit driver: Driver<5>,
+  edit other: Driver<5>,
+  reports: [Span?; 5],
+) -> (Agreement<5>, Agreement<5>) {
+  claim result.0 == result.1
+  claim if (old driver).keeps_same_time(old other)
+      and (result.0.verdicts[0] is not :accepted
+        or driver.has_preference() == other.has_preference()) {
+    driver.keeps_same_time(other)
+  }
+
+  (driver.poll(reports), other.poll(reports))
+}
+
+// While fewer than half of the references lie, a majority never leaves the estimate earlier than
+// all the honest reports, or later than them all, even if a liar is preferred.
+pub fn poll_with_liars(edit driver: Driver<5>, reports: [Span?; 5], truth: Moment) -> Agreement<5> {
+  proved require is_plausible(reports, truth)
+  claim if result.span is not none {
+    any report in reports {
+      supports(report, truth)
+        and report is some(honest)
+        and honest.earliest.micros() * 1_000_000_000 <= driver.exact_estimate()
+    }
+  }
+
+  claim if result.span is not none {
+    any report in reports {
+      supports(report, truth)
+        and report is some(honest)
+        and honest.latest.micros() * 1_000_000_000 >= driver.exact_estimate()
+    }
+  }
+
+  agreement = driver.poll(reports)
+  if agreement.span is some(span) {
+    proof majority_has_honest(reports, span.earliest, truth)
+    proof majority_has_honest(reports, span.latest, truth)
+  }
+
+  agreement
 }
 
 // A tick and the poll after it, with the time that it truly was then.

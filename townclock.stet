@@ -292,6 +292,7 @@ pub spec fn Driver.confirmed_ppb<n>(self) -> Int { @clock.drift.confirmed_ppb }
 pub spec fn Driver.drift_limit<n>(self) -> Ppm { @clock.drift.limit }
 pub spec fn Driver.slew_limit<n>(self) -> Ppm { @clock.slew_limit }
 pub spec fn Driver.coast_limit<n>(self) -> Duration { @clock.coast_limit }
+pub spec fn Driver.has_preference<n>(self) -> Bool { @prefers_first }
 pub spec fn Driver.last_confirmed_step<n>(self) -> Int { @hands.position }
 pub spec fn Driver.is_in_doubt<n>(self) -> Bool { @hands.is_in_doubt }
 pub spec fn Driver.step<n>(self) -> Step { @hands.step }

@@ -140,8 +140,24 @@ pub spec fn closes_by(before: Int, femtos: Int, after: Int) -> Bool {
 // Says that `part` is on the same side as `whole`, and no larger.
 pub spec fn is_part_of(part: Int, whole: Int) -> Bool { min(whole, 0) <= part <= max(whole, 0) }
 
-// Says that the estimate is now inside both the span and the guide, that it didn't move if it
-// already was, and that the rate learned no more than it should from the move.
+// Where steering by a guide alone takes an estimate, in femtoseconds. From outside, that's its
+// mirror image in the near edge, or the middle if it would pass that.
+spec fn aim(estimate: Int, guide: Span) -> Int {
+  earliest = guide.earliest.micros() * 1_000_000_000
+  latest = guide.latest.micros() * 1_000_000_000
+  middle = (guide.earliest.micros() + guide.latest.micros()) * 500_000_000
+
+  if estimate < earliest {
+    min(2 * earliest - estimate, middle)
+  } else if estimate > latest {
+    max(2 * latest - estimate, middle)
+  } else {
+    estimate
+  }
+}
+
+// Says that the estimate went as near to the guide's aim as the span allows. So it's now inside
+// both, and didn't move if it already was. The rate learned no more than it should from the move.
 pub spec fn follows_span(
   before: SteeredClock,
   span: Span,
@@ -151,7 +167,8 @@ pub spec fn follows_span(
   earliest = max(span.earliest, guide.earliest).micros() * 1_000_000_000
   latest = min(span.latest, guide.latest).micros() * 1_000_000_000
 
-  earliest <= after.estimate <= latest
+  after.estimate == min(max(aim(before.estimate, guide), earliest), latest)
+    and earliest <= after.estimate <= latest
     and learns_cautiously(before.drift, after.estimate - before.estimate, after.drift)
     and after.drift.limit == before.drift.limit
     and if earliest <= before.estimate <= latest {
