@@ -169,7 +169,10 @@ pub fn poll_with_liars(edit driver: Driver<5>, reports: [Span?; 5], truth: Momen
 
   agreement = driver.poll(reports)
   if agreement.span is some(span) {
+    // The estimate is inside the span, and an honest report has the span's start.
     proof majority_has_honest(reports, span.earliest, truth)
+
+    // Another, or the same one, has its end.
     proof majority_has_honest(reports, span.latest, truth)
   }
 

@@ -22,20 +22,6 @@ proof fn each_is_counted_once(reports: [Span?]) {
 pub proof fn majority_has_honest(reports: [Span?], moment: Moment, truth: Moment) {
   require has_majority(reports, moment), is_plausible(reports, truth)
   claim any report in reports { supports(report, moment) and supports(report, truth) }
-
-  if not reports.any(report => supports(report, moment) and supports(report, truth)) {
-    supporters_are_liars(reports, moment, truth)
-  }
-}
-
-proof fn supporters_are_liars(reports: [Span?], moment: Moment, truth: Moment) {
-  require every report in reports { not (supports(report, moment) and supports(report, truth)) }
-  claim votes(reports, moment)
-    <= reports.count(report => report is not none and not supports(report, truth))
-
-  if reports.size > 0 {
-    supporters_are_liars(reports[..reports.size - 1], moment, truth)
-  }
 }
 
 spec fn is_rising(moments: [Moment]) -> Bool {
