@@ -44,13 +44,22 @@ fn main() {
 | `hands_show()`, `waiting_ahead()` | Return what the hands show by their confirmed pulses, as a time past twelve, and how far ahead they're waiting, or 0. |
 | `lag()`, `trim_ppb()`, `pulses_owed()` | Return the error that's left to close, the learned correction to the rate, and the pulses that are due but unconfirmed. |
 
-`Settings` has `slew_limit` (1000 ppm, or 3.6 seconds an hour), `drift_limit` (200 ppm), `step` (one minute, and it has to divide an hour), `coast_limit` (10 seconds) and `zone` (UTC). The reported time never jumps, so start it roughly right: by default, an error of a minute takes 17 hours to close.
+`Settings` has `slew_limit` (1000 ppm, or 3.6 seconds an hour), `drift_limit` (200 ppm), `step` (one minute, and it has to divide an hour), `coast_limit` (10 seconds), `zone` (UTC) and `prefers_first` (off). The reported time never jumps, so start it roughly right: by default, an error of a minute takes 17 hours to close.
 
 A poll with no majority cuts the error that's left to close down to `coast_limit` and forgets the rest, in case the last majority lied. The next majority steers in full. Only a poll cuts a correction, so go on polling through an outage. If your references only come in briefly, set `coast_limit` above what the oscillator can drift between visits, or the clock may never catch up.
 
 A majority is of all the references, silent ones included. While some are silent, a liar can complete one, and so move the time anywhere within what the honest reports allow: with two of five silent and two good to ±1 s, the fifth can put the clock a second off. It can't teach a rate that's far wrong. The price is that the rate is learned more slowly when some are silent and the rest are coarse or disagree.
 
 Pulses alternate in polarity, and a positive one brings the hands to an even step, counted from twelve o'clock. **Your motor has to ignore a pulse of the same polarity as the last one that moved it,** as a tower clock's does. Then it can answer `:unconfirmed` whenever it's busy or unsure, and the next tick repeats that pulse. Tick only one driver for each motor: a copy keeps its own count of the steps, and would send them again.
+
+## Following your best reference
+The clock normally steers by the accepted span, so coarse references that are a majority by themselves let it drift to the edge of what they allow. With `Settings { prefers_first: true }`, a poll that accepts the first reference steers by its report instead. If it's silent or rejected, the poll steers by the span, and with no majority it coasts. It has one vote, like the rest.
+
+**Turn it on if one reference is much finer than the rest, and you trust it.** With one good to ±1 ms, two good to ±500 ms and an oscillator 50 ppm fast, polled every minute, the clock stays within 5 ms. With the switch off, it ends up half a second fast.
+
+**Leave it off if your references are much alike, or the first is coarse or often wrong.** A preferred reference that's wrong, but still accepted, can move a right clock anywhere in the accepted span. One that's coarser than the rest lets the clock sit at the span's edge. But a poll never leaves the estimate outside the span: if the preferred report would, it goes to the nearer edge.
+
+It still takes all the references to bear out a rate, so the switch doesn't make the clock ready to coast much sooner. In that example, 50 ppm takes about five days to learn either way.
 
 ## Local time, and putting the hands right
 A `Zone` has a `standard_offset`, in whole minutes from -12 to +14 hours, and may have a `summer_time`, which adds an hour. Give both changes in **standard** time, in different months: London's summer ends at 01:00, though its clocks then say 2:00.
@@ -104,14 +113,16 @@ A reading that's one step behind does no lasting harm, since the motor ignores t
 
 **The references**
 - The accepted span is the smallest that encloses every moment that more than half of the references support, and exactly those that answered and missed it are rejected.
-- Whenever most references are honest, the span contains the true time, every honest reference is accepted, and the poll doesn't move the estimate further from the true time.
-- A poll with a majority leaves the estimate inside the span, and changes neither it nor the learned rate if it was there already.
+- Whenever most references are honest, the span contains the true time, and every honest reference is accepted. The poll then doesn't move the estimate further from the true time, unless it accepts a preferred reference that's wrong.
+- A poll with a majority steers by the preferred reference's report if it accepts it, and otherwise by the span. An estimate that's outside that moves toward its middle, going no further inside than it was outside. If that would leave it outside the span, it goes to the span's nearer edge. If it was inside both already, neither it nor the learned rate changes.
+- So while fewer than half of the references lie, a poll with a majority never leaves the estimate earlier than all the honest reports or later than them all, even if a liar is preferred.
+- `prefers_first` never changes the span or a verdict. A poll that doesn't accept the first reference does exactly the same to the time and the rate whether it's on or off.
 - A poll with no majority cuts a lag of over `coast_limit` down to that, on the same side, and changes nothing else. If the lag is within that limit, it changes nothing.
 
 **The learned rate**
 - It starts at 0, stays within `drift_limit`, and only changes in a poll.
 - One poll changes it by at most a fortieth of that limit, and only in the direction that the estimate moved. A move of over four times what the limit allows since the last one teaches nothing.
-- A minority can't teach a rate that's far wrong, and nor can a wrong start. So long as, in every poll that has a majority, fewer than half of all the references give a report that misses the true time, however many of the rest are silent, the learned rate never gets further from the range that the oscillator wanders in than it has been, by more than a twentieth of `drift_limit` (10 ppm by default).
+- A minority can't teach a rate that's far wrong, and nor can a wrong start. So long as, in every poll that has a majority, fewer than half of all the references give a report that misses the true time, however many of the rest are silent and even if a liar is preferred, the learned rate never gets further from the range that the oscillator wanders in than it has been, by more than a twentieth of `drift_limit` (10 ppm by default).
 
 **Local time**
 - `offset()` is the standard offset, or an hour more in a zone that has summer time. The day that's worked out for a change is the right one of that weekday in its month. Applying it to a moment is only tested.
@@ -135,8 +146,8 @@ A reading that's one step behind does no lasting harm, since the motor ignores t
 - The limits on learning would also hold of a driver that learned nothing, and nothing is proved about how close the reported time is to the true time.
 
 ## What's only tested
-- How much a correction teaches, and that the drift is learned well enough to coast on, by three good references in five as well as by all five. A minority that keeps the span wide can delay that, and while others are silent it can do so by one wide report.
-- Where inside the span a corrected estimate lands, and the default settings.
+- How much a correction teaches, and that the drift is learned well enough to coast on, by three good references in five as well as by all five. A minority that keeps the span wide can delay that, and while others are silent it can do so by one wide report. So can a preferred reference that's wrong.
+- The default settings, and that a fine preferred reference keeps the clock within 5 ms in the example above.
 - Which moments are in summer time. The tests compare them with a calendar of their own, for each week and weekday of February from 1970 to 9999, and for drawn rules until 2110. The proofs about the hands take `offset()` as local time's.
 - That a clock in UTC that's under eleven hours behind gets the pulses that it did before the dial had twelve hours.
 - Accuracy. In each of six simulated years (test/year.stet), the clock is within 50 ms for over 95% of the time, and after the first day it's never 3 seconds off. That's no bound on other years, since a majority that tells the same lie is believed.
