@@ -103,29 +103,32 @@ A reading that's one step behind does no lasting harm, since the motor ignores t
     stet build demo/main.stet -o tmp/demo && tmp/demo
 
 ## What's proved
+A reference is *honest* in a poll if its report contains the true time, and *lies* if its report misses it. A silent one does neither. "Most" and "half" are of all the references, silent ones included. The *estimate* is the driver's best guess at the true time. A poll can move it at once, and the reported time then follows it gradually.
+
 **The time**
 - The reported time never goes backwards, and a poll never moves it.
 - Between any two readings, it differs from the oscillator by no more than the slew limit, plus a microsecond of rounding.
-- The driver keeps an estimate of the true time, which runs at the learned rate. Each tick corrects the reported time toward it and never past it, and either gets there or uses the whole limit. `lag()` is the estimate less the reported time, with each rounded down to a microsecond.
+- The estimate runs at the learned rate. Each tick corrects the reported time toward it and never past it, and either gets there or uses the whole limit. `lag()` is the estimate less the reported time, with each rounded down to a microsecond.
 - If the learned rate is within the slew limit, a lag closes at least as fast as the rest of the limit allows. A clock that has no lag then coasts at exactly the learned rate, however long there's no majority.
 - From a poll with no majority until the next majority, the clock stays within `coast_limit` of where the learned rate alone would take it, if that rate is within the slew limit.
-- A negative tick is refused. Any other is accepted, unless it could reach the last Moment at double speed. One that's refused changes nothing and sends nothing.
+- A negative tick is refused. Any other is accepted, unless twice its length would reach the last Moment, some 18,000 years away. One that's refused changes nothing and sends nothing.
 
 **The references**
 - The accepted span is the smallest that encloses every moment that more than half of the references support, and exactly those that answered and missed it are rejected.
 - Whenever most references are honest, the span contains the true time, and every honest reference is accepted. The poll then doesn't move the estimate further from the true time, unless it accepts a preferred reference that's wrong.
-- A poll with a majority steers by the preferred reference's report if it accepts it, and otherwise by the span. An estimate that's outside that moves toward its middle, going no further inside than it was outside. If that would leave it outside the span, it goes to the span's nearer edge. If it was inside both already, neither it nor the learned rate changes.
-- So while fewer than half of the references lie, a poll with a majority never leaves the estimate earlier than all the honest reports or later than them all, even if a liar is preferred.
+- A poll with a majority steers by the span, or by the preferred reference's report if that reference is accepted. An estimate outside what it steers by moves toward the middle of that, going no further inside than it was outside.
+- If that would leave the estimate outside the span, it goes to the span's nearer edge. A poll that doesn't move the estimate doesn't change the learned rate.
+- While fewer than half of the references lie, a poll with a majority leaves the estimate between the earliest and the latest time that any honest report allows, even if a liar is preferred. So this limit is only as tight as your coarsest honest reference.
 - `prefers_first` never changes the span or a verdict. A poll that doesn't accept the first reference does exactly the same to the time and the rate whether it's on or off.
 - A poll with no majority cuts a lag of over `coast_limit` down to that, on the same side, and changes nothing else. If the lag is within that limit, it changes nothing.
 
 **The learned rate**
 - It starts at 0, stays within `drift_limit`, and only changes in a poll.
-- One poll changes it by at most a fortieth of that limit, and only in the direction that the estimate moved. A move of over four times what the limit allows since the last one teaches nothing.
-- A minority can't teach a rate that's far wrong, and nor can a wrong start. So long as, in every poll that has a majority, fewer than half of all the references give a report that misses the true time, however many of the rest are silent and even if a liar is preferred, the learned rate never gets further from the range that the oscillator wanders in than it has been, by more than a twentieth of `drift_limit` (10 ppm by default).
+- One poll changes it by at most a fortieth of that limit, and only in the direction that the estimate moved. A move teaches nothing if it's over four times what an oscillator at that limit could have drifted since the last move.
+- A minority can't teach a rate that's far wrong, and nor can a wrong start. The learned rate's error is never more than a twentieth of `drift_limit` (10 ppm by default) above the smallest that it has been. The error is how far it is from cancelling any drift in the range that the oscillator wanders in. This holds so long as fewer than half of the references lie in every poll that has a majority, even if a liar is preferred or others are silent.
 
 **Local time**
-- `offset()` is the standard offset, or an hour more in a zone that has summer time. The day that's worked out for a change is the right one of that weekday in its month. Applying it to a moment is only tested.
+- `offset()` is always the standard offset or, only in a zone that has summer time, an hour more. Each change's date, such as the last Sunday of March, is worked out correctly. That the offset changes at the right moment is only tested.
 - Neither the zone, the step, the motor's faults nor what you tell the driver changes the reported time, a verdict, the learned rate or whether a tick is accepted.
 
 **The hands**
@@ -139,17 +142,20 @@ A reading that's one step behind does no lasting harm, since the motor ignores t
 - Every poll and tick ends, and no call on a driver can panic, whatever the references report, the zone is or you tell it.
 
 ## Where the proofs stop
-- The sweep, each step of the steering, and the pulses are proved for any number of references. The generic layer that joins them, with its claims on `Driver`, is proved for 1, 3, 5 and 16, and that it can't panic for 1, 3 and 16. The laws about a whole run of calls (proved.stet) are proved for 5.
+- The rules about one call are proved for drivers of 1, 3, 5 and 16 references, and that no call can panic for 1, 3 and 16. Finding the span, each step of the steering and sending the pulses are also proved separately, for any number.
+- The rules about a whole run of calls are proved only for 5 references (proved.stet). They include the limit on an outage, that a minority can't teach a wrong rate, and where the hands really are. Two rules about one poll are also proved only for 5: that liars can't take the estimate beyond the honest reports, and what `prefers_first` leaves unchanged.
 - Where the hands really are is proved on a model, src/simulated/scripted_motor.stet. Your motor has to behave as that does: its hands start right or where you told the driver, and it ignores a repeated polarity, never acts on a pulse after it has answered, and never confirms a pulse that it lost.
+- In that model, a positive pulse always leads to an even step, even after someone has moved the hands. **If you turn the hands without turning the motor, move them an even number of steps.** Otherwise they end up a step slow, even if you tell the driver what they show.
 - Your motor may allocate, panic or never return. The proofs don't cover what it does.
-- The law on a wrong rate says nothing about a run in which half or more of the references lied in a poll that had a majority. That the rate recovers from that is only tested.
+- The rule on a wrong rate is proved for runs that poll after every tick. It says nothing about a run in which half or more of the references lied in a poll that had a majority. That the rate recovers from that is only tested.
 - The limits on learning would also hold of a driver that learned nothing, and nothing is proved about how close the reported time is to the true time.
 
 ## What's only tested
-- How much a correction teaches, and that the drift is learned well enough to coast on, by three good references in five as well as by all five. A minority that keeps the span wide can delay that, and while others are silent it can do so by one wide report. So can a preferred reference that's wrong.
+- How much a correction teaches, and that the drift is learned well enough to coast on, by three good references in five as well as by all five. A minority can hold that up for as long as it misbehaves: by keeping the span wide, by one wide report while others are silent, or as a preferred reference that's wrong. The clock then coasts at the rate that it had, which may be the bare oscillator's.
 - The default settings, and that a fine preferred reference keeps the clock within 5 ms in the example above.
 - Which moments are in summer time. The tests compare them with a calendar of their own, for each week and weekday of February from 1970 to 9999, and for drawn rules until 2110. The proofs about the hands take `offset()` as local time's.
-- That a clock in UTC that's under eleven hours behind gets the pulses that it did before the dial had twelve hours.
+- That a clock in UTC gets one pulse for each step of reported time, while it's under eleven hours behind and you tell it nothing.
+- That a stored reading that's one step behind still puts the hands right after a power cut.
 - Accuracy. In each of six simulated years (test/year.stet), the clock is within 50 ms for over 95% of the time, and after the first day it's never 3 seconds off. That's no bound on other years, since a majority that tells the same lie is believed.
 - Speed. Each of those years has to take under ten seconds.
 - The simulated town and dial, including that they really have each fault that the other tests rely on.
