@@ -1,0 +1,84 @@
+// Checks that a clock learns a steady drift and catches up, when none of its references lies.
+
+import ./motor { Motor, Outcome, Polarity }
+import ./townclock { Driver, Span }
+
+const noon = Moment.from_seconds(1_800_014_400)
+const day = 24h
+
+type GoodMotor {}
+
+GoodMotor is Motor {
+  fn pulse(self, _polarity: Polarity) -> Outcome { :confirmed }
+}
+
+with Motor = GoodMotor {}
+
+// A driver with the default settings, whose oscillator is `ppm` fast.
+data Trial { driver: Driver<3>, ppm: Int, truth: Moment = noon }
+
+fn Trial.new(ppm: Int, starts_fast_by: Duration = 0s) -> Trial {
+  Trial { driver: Driver<3>.new(noon + starts_fast_by), ppm }
+}
+
+// Returns what the oscillator has counted since noon.
+fn Trial.counted(self) -> Duration {
+  micros = (@truth - noon).micros()
+  (micros + Int(i128(micros) * @ppm / 1_000_000)) * 1us
+}
+
+// Lets true time go by, and ticks.
+fn Trial.wait(edit self, elapsed: Duration) {
+  before = @counted()
+  @truth += elapsed
+  @driver.tick(@counted() - before)
+}
+
+fn Trial.poll(edit self, report: Span?) { _ = @driver.poll([report; 3]) }
+
+fn Trial.time_error(self) -> Duration { (@driver.now() - @truth).abs() }
+
+fn Trial.rate_error_ppb(self) -> Int { (@driver.trim_ppb() + @ppm * 1000).abs() }
+
+// The references answer in the first `length` rounds of each `period`, to within `error`.
+data Visits { length: Int, period: Int, error: Duration }
+
+// Runs a round, which takes a minute. They're counted from 1.
+fn Trial.run_round(edit self, round: Int, visits: Visits) {
+  @wait(1m)
+  is_visit = (round - 1) % visits.period < visits.length
+  @poll(if is_visit { Span.around(@truth, visits.error) } else { none })
+}
+
+fn expect_settled_from(settled_day: Int, take trial: Trial, visits: Visits) {
+  for round in 1..=365 * 1440 {
+    trial.run_round(round, visits)
+    is_settled = round >= settled_day * 1440
+    if is_settled { expect trial.time_error() <= 2s }
+    if is_settled or trial.ppm == 0 { expect trial.rate_error_ppb() <= 10_000 }
+  }
+}
+
+test "half an hour of coarse reports a day is enough to learn the rate and catch up" {
+  set_time_limit(120s)
+  way = each(1, -1)
+  visits = Visits { length: 30, period: 1440, error: 500ms }
+  expect_settled_from(60, Trial(way * 150, way * 2m), visits)
+}
+
+test "one majority a day is enough to learn the rate and catch up" {
+  set_time_limit(120s)
+  (ppm, fast_by, days) = each((150, 2m, 60), (199, 0s, 60), (114, 10m, 120), (0, 10m, 120))
+  expect_settled_from(days, Trial(ppm, fast_by), Visits { length: 1, period: 1440, error: 10ms })
+}
+
+test "four hours of coarse reports a week are enough to learn the rate and catch up" {
+  set_time_limit(120s)
+  var trial = Trial(50, 10m)
+  for round in 1..=365 * 1440 {
+    trial.run_round(round, Visits { length: 240, period: 7 * 1440, error: 1s })
+  }
+
+  expect trial.time_error() <= 10s
+  expect trial.rate_error_ppb() <= 10_000
+}
