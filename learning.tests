@@ -82,3 +82,52 @@ test "four hours of coarse reports a week are enough to learn the rate and catch
   expect trial.time_error() <= 10s
   expect trial.rate_error_ppb() <= 10_000
 }
+
+type SteadyPpm = Int where -199 <= it <= 199
+
+// Where the true time falls in a report, in quarters of the way through it. Polls take these in
+// turn.
+type Quarter = Int where 0 <= it <= 4
+type Pattern = List<Quarter> where 1 <= it.size <= 6
+
+fn honest_report(truth: Moment, width: Duration, pattern: Pattern, turn: Int) -> Span {
+  earliest = truth - width * pattern[turn % pattern.size] / 4
+  Span { earliest, latest: earliest + width }
+}
+
+// The references are away for some days, and then answer a few polls that are a minute apart.
+type Absence = Int where 1 <= it <= 30
+type Stay = Int where 1 <= it <= 8
+data Habit { days_away: Absence, polls: Stay, pattern: Pattern }
+
+// Runs a visit and the coast after it. One silent poll cuts the lag as well as many would.
+fn Trial.run_visit(edit self, visit: Int, habit: Habit, width: Duration) {
+  for poll in 0..habit.polls {
+    @poll(honest_report(@truth, width, habit.pattern, visit * habit.polls + poll))
+    @wait(1m)
+  }
+
+  @poll(none)
+  @wait(habit.days_away * day)
+}
+
+fn expect_to_catch_up(take trial: Trial, habit: Habit, width: Duration) {
+  for visit in 0..60 { trial.run_visit(visit, habit, width) }
+
+  // Each coast may close 10 s, and what's left of the drift mustn't undo more than a tenth of that.
+  caught_up = 61 + trial.time_error() / 9s
+  for visit in 60..caught_up + 20 {
+    trial.run_visit(visit, habit, width)
+    expect trial.rate_error_ppb() <= 10_000
+    if visit >= caught_up { expect trial.time_error() <= 2 * width + 50ms }
+  }
+}
+
+test "however brief and rare the visits, any steady drift is learned and any start caught up" (
+  ppm: SteadyPpm,
+  minutes_fast: i8,
+  habit: Habit,
+) {
+  set_time_limit(120s)
+  expect_to_catch_up(Trial(ppm, Int(minutes_fast) * 1m), habit, each(20ms, 100ms, 2s))
+}
