@@ -1,5 +1,6 @@
 // Checks that a clock learns a steady drift and catches up, when none of its references lies.
 
+import random
 import ./motor { Motor, Outcome, Polarity }
 import ./townclock { Driver, Span }
 
@@ -130,4 +131,40 @@ test "however brief and rare the visits, any steady drift is learned and any sta
 ) {
   set_time_limit(120s)
   expect_to_catch_up(Trial(ppm, Int(minutes_fast) * 1m), habit, each(20ms, 100ms, 2s))
+}
+
+// Runs a round that's `late` for an hour, in which the references give the second that it truly is.
+fn Trial.run_hour(edit self, hour: Int, late: Duration) {
+  @wait(noon + hour * 1h + late - @truth)
+  second = @truth.round_down(1s)
+  @poll(Span { earliest: second, latest: second + 1s })
+}
+
+test "whole seconds teach the rate, though polls are early and late by turns" {
+  var trial = Trial(50)
+  for hour in 1..=365 * 24 {
+    trial.run_hour(hour, if hour % 2 == 1 { -1ms } else { 1ms })
+    if hour < 14 * 24 { continue }
+    expect trial.rate_error_ppb() <= 10_000
+
+    var coasting = copy trial
+    coasting.poll(none)
+    coasting.wait(day)
+    expect coasting.time_error() <= 2s
+  }
+}
+
+test "whole seconds teach the rate, though polls are early and late at random" {
+  var trial = Trial(50), rng = random.new(each(0..100))
+  for hour in 1..=14 * 24 { trial.run_hour(hour, rng.between(-5000, 5000) * 1us) }
+  expect trial.rate_error_ppb() <= 10_000
+}
+
+test "fine reports teach the rate in a day, though the true time is at each end by turns" {
+  var trial = Trial(50)
+  for round in 1..=14 * 1440 {
+    trial.wait(1m)
+    trial.poll(honest_report(trial.truth, 20ms, [4, 0], round))
+    if round >= 1440 { expect trial.rate_error_ppb() <= 10_000 }
+  }
 }
