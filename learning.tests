@@ -168,3 +168,20 @@ test "fine reports teach the rate in a day, though the true time is at each end 
     if round >= 1440 { expect trial.rate_error_ppb() <= 10_000 }
   }
 }
+
+type PollMinutes = Int where 1 <= it <= 240
+
+test "reports a second wide teach any steady drift in two weeks, wherever the true time falls" (
+  ppm: SteadyPpm,
+  minutes_fast: i8,
+  minutes_apart: PollMinutes,
+  pattern: Pattern,
+) {
+  set_time_limit(120s)
+  var trial = Trial(ppm, Int(minutes_fast) * 1m)
+  for turn in 0..21 * 1440 / minutes_apart {
+    trial.wait(minutes_apart * 1m)
+    trial.poll(honest_report(trial.truth, 1s, pattern, turn))
+    if trial.truth >= noon + 14 * day { expect trial.rate_error_ppb() <= 10_000 }
+  }
+}
