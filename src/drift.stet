@@ -4,6 +4,9 @@
 // A rate, in parts per million. Even at the largest, a clock that's slowed only stands still.
 pub type Ppm = Int where 0 <= it <= 1_000_000
 
+// A range of trims, in parts per billion.
+pub data Rates { low_ppb: Int, high_ppb: Int } where low_ppb <= high_ppb
+
 // A correction is spread over this long, so that one noisy poll can't upset the rate.
 const settling_time = 1h
 

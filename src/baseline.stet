@@ -1,0 +1,80 @@
+// Measures the oscillator against the references, over as long a time as one rate fits. It never
+// looks at the clock's own time, so no wrong start, correction or coast can mislead it.
+
+import ./drift { Ppm, Rates }
+import ./marzullo { Span }
+
+const billion = 1_000_000_000
+
+// A span that had the true time, and what the oscillator has counted since.
+data Sighting { span: Span, age: Duration = 0s } where age >= 0s
+
+// While the drift is steady, `rates` has the trim that cancels it, and closes in on that as the
+// first sighting ages, wherever in the spans the true time falls.
+pub type Baseline {
+  drift_limit: Ppm,
+  rates: Rates,
+  first: Sighting? = none,
+  latest: Sighting? = none,
+  longest_gap: Duration = 0s,  // Between two sightings, since the measuring last began.
+} where -4 * billion <= rates.low_ppb and rates.high_ppb <= 4 * billion and longest_gap >= 0s
+
+pub fn Baseline.new(drift_limit: Ppm) -> Baseline {
+  // A rate beyond this means that the time jumped, as it does when a majority lies.
+  most = 4 * drift_limit * 1000
+  Baseline { drift_limit, rates: Rates { low_ppb: -most, high_ppb: most } }
+}
+
+// Returns the trims that may be right by now. What was measured is an average, so this leaves
+// frequent polls a fortieth of the limit in which to follow the oscillator as it wanders. Rare ones
+// get far less, or a coast could drift by more than it's allowed to close.
+pub fn Baseline.likely_rates(self) -> Rates {
+  leeway = @drift_limit * 1000 / 40 * 1h.micros() / (1h + @longest_gap).micros()
+  Rates { low_ppb: @rates.low_ppb - leeway, high_ppb: @rates.high_ppb + leeway }
+}
+
+pub fn Baseline.advance(edit self, elapsed: Duration) {
+  require elapsed >= 0s
+
+  if edit @first is some(sighting) { sighting.age += elapsed }
+  if edit @latest is some(sighting) { sighting.age += elapsed }
+}
+
+// Narrows the rates by a span that has the true time now.
+pub fn Baseline.observe(edit self, span: Span) {
+  gap = @latest?.age else 0s
+  fresh = Baseline.new(@drift_limit)
+  if narrowed(@rates, @first, span) is some(rates) {
+    @rates = rates
+    @longest_gap = max(@longest_gap, gap)
+  } else if narrowed(fresh.rates, @latest, span) is some(rates) {
+    // The drift has changed, so only the latest gap says what it is.
+    self = Baseline { ..fresh, rates, first: @latest, longest_gap: gap }
+  } else {
+    self = fresh
+  }
+
+  @latest = Sighting { span }
+
+  // A vague first span would blur all that's measured from it.
+  keeps_first = @first is some(first) and width(first.span) <= 2 * width(span)
+  if not keeps_first { @first = @latest }
+}
+
+// Returns those of the rates that lead from some moment of a sighting to some moment of a span,
+// rounded outward, or none if there are none.
+fn narrowed(rates: Rates, sighting: Sighting?, span: Span) -> Rates? {
+  from = sighting else return rates
+  counted = i128(from.age.micros())
+  if counted == 0 { return rates }
+
+  least_gain = i128(span.earliest.micros() - from.span.latest.micros()) - counted
+  most_gain = i128(span.latest.micros() - from.span.earliest.micros()) - counted
+  low = max((least_gain * billion).floor_div(counted), i128(rates.low_ppb))
+  high = min((most_gain * billion + counted - 1).floor_div(counted), i128(rates.high_ppb))
+  if low > high { return none }
+  Rates { low_ppb: Int(low), high_ppb: Int(high) }
+}
+
+// In microseconds.
+fn width(span: Span) -> Int { span.latest.micros() - span.earliest.micros() }
