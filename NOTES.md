@@ -8,7 +8,7 @@
 2. The clock never runs faster or slower than its oscillator by more than the limit that I set.
 3. Whenever most of my references are honest, the accepted span contains the true time, and no honest reference is rejected.
 4. The accepted span is the smallest that encloses every moment that a majority supports, and the references that miss it are rejected.
-5. While fewer than half of my references lie, they can't teach the clock a rate that's far wrong, however many of the others are silent. Nor can they steer it outside what the honest reports allow. With no majority, it coasts.
+5. While fewer than half of my references lie, they can't teach the clock a rate that's far wrong, however many of the others are silent, and nor can a wrong start. Nor can they steer it outside what the honest reports allow. With no majority, it coasts.
 6. The hands get exactly the pulses that local time calls for, with none lost or doubled. Whenever no pulse is owed, they really show local time or are waiting at most an hour ahead of it, whichever pulses and confirmations were lost, so long as what I told the driver was true.
 7. Memory stays fixed, however long the clock runs, and no call can crash the driver.
 8. From a poll with no majority until the next majority, the clock stays within `coast_limit` of where the learned rate alone would take it, if the slew limit has room for that rate.
@@ -16,6 +16,8 @@
 10. With `prefers_first` off, or in a poll that doesn't accept the first reference, a poll does just what it would if there were no such switch.
 11. That switch never changes the accepted span or a verdict.
 12. When the preferred reference is honest, and so are most of the references, a poll never moves the estimate further from the true time.
+13. If my references are honest and keep coming back with a majority, however briefly, the clock learns a steady drift that's within its limits and catches up, even from a wrong start.
+14. Only a poll with a majority changes the learned rate, by at most a fortieth of `drift_limit`, and it stays within that limit.
 
 ## Other rules
 - A majority is of all the references, silent ones included. So two answers out of five never steer the clock, even if they agree.
@@ -25,12 +27,14 @@
 - The slew limit is measured against the oscillator, since the driver can't know the true rate of time.
 - The rules hold for the life of one driver, and nothing is saved. A new driver starts at the time that it's given, so it can report an earlier time than the last one did, and has to learn the rate again. It assumes that the hands are right until it's told otherwise.
 - A poll with no majority cuts the error that's left to close down to `coast_limit`, on the same side, and forgets the rest, whether the references were silent or disagreed. It never moves the reported time or the hands, or changes the learned rate. The next majority steers in full, and with ticks alone a correction runs to its end.
-- Learning doesn't allow for what a coast forgot. The next majority's correction includes it, and is judged like any other: if it's small enough to be drift it can teach a rate that's 5 ppm wrong, until later polls undo it, and if it's too large it teaches nothing. That only does lasting harm if the references come in for a poll or two at a time, and the oscillator drifts by more than `coast_limit` in between: at 150 ppm, with one majority a night, a clock that starts two minutes fast never learns its rate, and gains 3 s a day for good. A `coast_limit` above that drift avoids it (20 s for a day, at the default `drift_limit`).
+- Learning doesn't allow for what a coast forgot. The next majority's correction includes it, and is judged like any other, so while the clock catches up its rate can sit at an end of the likely rates.
 - A report includes both its ends, so two that only touch agree on that moment.
 - A report whose ends are the wrong way round supports no moment, and is rejected if there's a majority.
 - Each poll is judged afresh, so a reference that was rejected counts again the next time. With no majority, nobody is rejected.
 - An error is closed at the full slew limit, which includes the correction for drift.
-- The learned rate stays within `drift_limit`, and one poll changes it by at most a fortieth of that. A correction that's too large for drift to explain teaches nothing. That's one of over four times what `drift_limit` allows since the last correction.
+- The references measure a range of rates: those that lead from one majority's reports to each later one's, whichever minority lied. When no rate fits, the measuring begins again from the majority before, or from this one if even that takes over four times `drift_limit`.
+- The likely rates are that range, with some leeway for an oscillator that wanders. The leeway is a fortieth of `drift_limit`, divided by one more than the hours in the longest gap between the majorities that measured it.
+- Each majority moves the learned rate toward the likely rates, even if it doesn't move the estimate. Among them, the corrections teach it. A correction that's too large for drift to explain teaches nothing. That's one of over four times what `drift_limit` allows since the last correction.
 - The learned rate gets at most a fortieth of `drift_limit` beyond a rate that the references have borne out, which takes two polls that the old rate can't both explain, whichever minority lied in each. So coarse references teach slowly: 50 ppm takes hours to learn from spans of ±10 ms, and up to two weeks from spans of ±1 s. When only a bare majority answers, any one of them may be the honest one, so they teach as one reference would whose report enclosed them all.
 - The dial has twelve hours, and whole turns don't count. The hands are right when they show local time, rounded down to a step. A step divides an hour exactly, and a positive pulse brings the hands to an even step, counted from twelve o'clock.
 - Hands that are ahead by an hour or less wait, and any other wrong hands are owed the pulses that bring them forward to be right, whatever made them wrong. How far ahead they wait is measured from where right hands would be, so it's a whole number of steps.

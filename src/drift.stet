@@ -1,5 +1,5 @@
-// Learns how fast or slow the oscillator runs, from the corrections that the clock needs, so that
-// it can coast well.
+// Learns how fast or slow the oscillator runs, from the corrections that the clock needs and the
+// rates that the references have measured, so that it can coast well.
 
 // A rate, in parts per million. Even at the largest, a clock that's slowed only stands still.
 pub type Ppm = Int where 0 <= it <= 1_000_000
@@ -69,9 +69,10 @@ pub fn Drift.confirm(edit self, finding: Finding) {
   }
 }
 
-// Says that a correction of `femtos` femtoseconds taught no more than it should. The numbers are
-// written out, so that a slip in a constant can't change this too.
-pub spec fn learns_cautiously(before: Drift, femtos: Int, after: Drift) -> Bool {
+// Says that a poll taught no more than its correction of `femtos` femtoseconds should, or than it
+// takes to reach the likely rates. The numbers are written out, so that a slip in a constant can't
+// change this too.
+pub spec fn learns_cautiously(before: Drift, femtos: Int, likely: Rates, after: Drift) -> Bool {
   change = after.exact_trim() - before.exact_trim()
   micros = before.since_correction.micros()
 
@@ -82,28 +83,52 @@ pub spec fn learns_cautiously(before: Drift, femtos: Int, after: Drift) -> Bool 
   // Had the trim been changed at the last correction, it would have made up no more than this one.
   overshoots = change.abs() * micros > femtos.abs() * 1_000_000
 
-  is_same_way and is_small and (could_be_drift or change == 0) and not overshoots
+  nears_likely = before.exact_trim() < after.exact_trim() <= likely.low_ppb * 1_000_000
+    or likely.high_ppb * 1_000_000 <= after.exact_trim() < before.exact_trim()
+
+  is_small
+    and (nears_likely or (is_same_way and (could_be_drift or change == 0) and not overshoots))
 }
 
-// Learns from a poll that moved the estimate of the time by `femtos` femtoseconds.
-pub fn Drift.learn(edit self, femtos: i128) {
-  claim learns_cautiously(old self, femtos, self) and @limit == old @limit
+// Says that the trim is among the likely rates, or went as far toward them as its limits allow.
+pub spec fn heads_for(before: Drift, likely: Rates, after: Drift) -> Bool {
+  bound = before.limit * 1_000_000_000
+  confirmed = after.confirmed_ppb * 1_000_000
+  highest = min(min(before.exact_trim(), confirmed) + bound / 40, bound)
+  lowest = max(max(before.exact_trim(), confirmed) - bound / 40, -bound)
+
+  after.exact_trim() >= min(likely.low_ppb * 1_000_000, highest)
+    and after.exact_trim() <= max(likely.high_ppb * 1_000_000, lowest)
+}
+
+// Learns from a poll that moved the estimate of the time by `femtos` femtoseconds. Corrections may
+// all be too large to use, or may cancel out, so they only choose among the `likely` rates.
+pub fn Drift.learn(edit self, femtos: i128, likely: Rates) {
+  claim learns_cautiously(old self, femtos, likely, self) and @limit == old @limit
+  claim heads_for(old self, likely, self)
   claim @since_correction == if femtos == 0 { old @since_correction } else { 0s }
 
-  if femtos == 0 { return }
+  wanted = (@trim + @taught_by(femtos)).clamp(
+    i128(likely.low_ppb) * trim_per_ppb,
+    i128(likely.high_ppb) * trim_per_ppb,
+  )
 
+  bound = @limit * trim_per_ppm
+  largest_change = bound / corrections_to_limit
+  confirmed = @confirmed_ppb * trim_per_ppb
+  @trim = Int(wanted.clamp(@trim - largest_change, @trim + largest_change))
+    .clamp(confirmed - largest_change, confirmed + largest_change)
+    .clamp(-bound, bound)
+
+  if femtos != 0 { @since_correction = 0s }
+}
+
+// Returns the change in the trim that a correction calls for.
+fn Drift.taught_by(self, femtos: i128) -> i128 {
   // The oscillator and the trim may each be off by the limit, and a correction may be twice the
   // error that was seen. One that's larger means that the clock was set wrong, or was lied to.
   most = i128(@since_correction.micros()) * (4 * @limit * 1000)
-  if -most <= femtos <= most {
-    change = femtos * trim_per_ppb / (@since_correction + settling_time).micros()
-    bound = @limit * trim_per_ppm
-    largest_change = bound / corrections_to_limit
-    confirmed = @confirmed_ppb * trim_per_ppb
-    @trim = (@trim + Int(change.clamp(-largest_change, largest_change)))
-      .clamp(confirmed - largest_change, confirmed + largest_change)
-      .clamp(-bound, bound)
-  }
+  if not (-most <= femtos <= most) { return 0 }
 
-  @since_correction = 0s
+  femtos * trim_per_ppb / (@since_correction + settling_time).micros()
 }

@@ -1,7 +1,9 @@
+const any_rate = Rates { low_ppb: -1_000_000, high_ppb: 1_000_000 }
+
 // Teaches a Drift that the clock needed `correction` after running for `elapsed`.
-fn Drift.correct(edit self, elapsed: Duration, correction: Duration) {
+fn Drift.correct(edit self, elapsed: Duration, correction: Duration, likely: Rates = any_rate) {
   @advance(elapsed)
-  @learn(i128(correction.micros()) * 1_000_000_000)
+  @learn(i128(correction.micros()) * 1_000_000_000, likely)
 }
 
 // The trim that one correction teaches, with a limit of 200 ppm.
@@ -68,5 +70,17 @@ test "forty corrections take the trim to either limit, and no more take it furth
     drift.confirm(finding)
     drift.correct(1h, way * 1s)
     expect drift.trim_ppb() == way * min(count, 40) * 5000
+  }
+}
+
+test "the trim goes to the likely rates as they're borne out, whatever the corrections" {
+  (way, finding) = each((1, Finding.too_slow), (-1, Finding.too_fast))
+  correction = way * each(0s, -1s, -1h, 1h)
+  likely = Rates { low_ppb: way * 13_000 - 1000, high_ppb: way * 13_000 + 1000 }
+  var drift = Drift.new(200)
+  for (found, trim) in [(Finding.fits, 5000), (:fits, 5000), (finding, 10_000), (finding, 12_000)] {
+    drift.confirm(found)
+    drift.correct(1h, correction, likely)
+    expect drift.trim_ppb() == way * trim
   }
 }

@@ -2,7 +2,8 @@
 // true time, which a poll may move at once, and the reported time, which chases the estimate at a
 // limited rate.
 
-import ./drift { Drift, Finding, Ppm, learns_cautiously }
+import ./baseline { Baseline }
+import ./drift { Drift, Finding, Ppm, heads_for, learns_cautiously }
 import ./marzullo { Span }
 
 // Times are kept in femtoseconds since 1970. A microsecond at a rate in parts per billion is a
@@ -30,6 +31,7 @@ pub type SteeredClock {
   pub readonly slew_limit: Ppm,
   pub readonly coast_limit: CoastLimit,
   pub readonly drift: Drift,
+  baseline: Baseline,
   reported: Femtos,
   estimate: Femtos,
   forecast: Forecast = Forecast { earliest: -last_femto, latest: last_femto },
@@ -71,6 +73,7 @@ pub fn SteeredClock.new(
     slew_limit,
     coast_limit,
     drift: Drift.new(drift_limit),
+    baseline: Baseline.new(drift_limit),
     reported: femtos,
     estimate: femtos,
   }
@@ -157,7 +160,7 @@ spec fn aim(estimate: Int, guide: Span) -> Int {
 }
 
 // Says that the estimate went as near to the guide's aim as the span allows. So it's now inside
-// both, and didn't move if it already was. The rate learned no more than it should from the move.
+// both, and didn't move if it already was. The rate learned what it should, and no more.
 pub spec fn follows_span(
   before: SteeredClock,
   span: Span,
@@ -166,10 +169,12 @@ pub spec fn follows_span(
 ) -> Bool {
   earliest = max(span.earliest, guide.earliest).micros() * 1_000_000_000
   latest = min(span.latest, guide.latest).micros() * 1_000_000_000
+  likely = after.baseline.likely_rates()
 
   after.estimate == min(max(aim(before.estimate, guide), earliest), latest)
     and earliest <= after.estimate <= latest
-    and learns_cautiously(before.drift, after.estimate - before.estimate, after.drift)
+    and learns_cautiously(before.drift, after.estimate - before.estimate, likely, after.drift)
+    and heads_for(before.drift, likely, after.drift)
     and after.drift.limit == before.drift.limit
     and if earliest <= before.estimate <= latest {
       after.estimate == before.estimate
@@ -256,6 +261,7 @@ pub fn SteeredClock.advance(edit self, elapsed: Duration) fails TickError {
 
   @reported = reported
   @drift.advance(elapsed)
+  @baseline.advance(elapsed)
   @forecast.advance(micros * (femtos_per_micro + @drift.confirmed_ppb))
 
   // A lying majority can put the estimate at the end of time, and that mustn't stop the clock.
@@ -264,8 +270,8 @@ pub fn SteeredClock.advance(edit self, elapsed: Duration) fails TickError {
 
 // Steers by `guide`, which is the span that a majority agreed on or a report that overlaps it, and
 // ends up inside that span either way. A liar may have helped to choose both, so only `plausible`,
-// which has the true time even then, can confirm a rate. The reported time only responds in later
-// ticks.
+// which has the true time even then, can measure or confirm a rate. The reported time only responds
+// in later ticks.
 pub fn SteeredClock.steer(edit self, span: Span, guide: Span, plausible: Span) {
   require span.overlaps(guide)
   claim @exact_time() == (old self).exact_time() and @slew_limit == old @slew_limit
@@ -283,11 +289,12 @@ pub fn SteeredClock.steer(edit self, span: Span, guide: Span, plausible: Span) {
   }
 
   @drift.confirm(@forecast.check(to_femtos(plausible.earliest), to_femtos(plausible.latest)))
+  @baseline.observe(plausible)
 
   // A guide may be one liar's report, and reach far beyond what the honest references allow.
   estimate = corrected(@estimate, to_femtos(guide.earliest), to_femtos(guide.latest))
     .clamp(to_femtos(span.earliest), to_femtos(span.latest))
-  @drift.learn(estimate - @estimate)
+  @drift.learn(estimate - @estimate, @baseline.likely_rates())
   @estimate = estimate
 }
 
