@@ -254,6 +254,46 @@ pub fn run_learning(
   (earlier, driver.trim_ppb())
 }
 
+spec fn micros_in(rounds: [Round]) -> Int { rounds.sum(round => round.counted.micros()) }
+
+// The rates that a clock heads for always include the one that cancels a steady drift, however it
+// started and however rare the majorities, so long as fewer than half of the references lie in
+// each.
+pub fn run_measuring(
+  start: Moment,
+  true_start: Moment,
+  settings: Settings,
+  right_ppb: Int,
+  rounds: [Round],
+) -> Driver<5> {
+  spec steady = Wander { low_ppb: right_ppb, high_ppb: right_ppb }
+  proved require right_ppb.abs() <= settings.drift_limit * 1000
+  proved require every at, round in rounds {
+    steady.explains(truth_after(true_start, rounds, at), round) and every moment: Moment {
+      if has_majority(round.reports, moment) { is_plausible(round.reports, round.truth) }
+    }
+  }
+
+  // A Duration stops counting at some 36,000 years.
+  proved require every count in 0..=rounds.size { micros_in(rounds[..count]) <= 1 << 60 }
+  claim if succeeds { result.finds_likely(right_ppb) }
+
+  var driver = Driver<5>.new(start, settings)
+  for at, round in rounds {
+    invariant driver.allows_trim(right_ppb, truth_after(true_start, rounds, at))
+    invariant driver.measured_micros() <= micros_in(rounds[..at])
+
+    prove micros_in(rounds[..at + 1]) == micros_in(rounds[..at]) + round.counted.micros() <= 1 << 60
+    spec before = driver
+    driver.tick(round.counted)
+    prove driver.measured_micros() <= before.measured_micros() + round.counted.micros()
+    prove driver.allows_trim(right_ppb, round.truth)
+    _ = driver.poll(round.reports)
+  }
+
+  driver
+}
+
 // To tell the driver is to move the hands anywhere, or leave them be, and say truly what they show.
 pub type Call = tick(Duration) | poll([Span?; 5]) | tell(Duration)
 

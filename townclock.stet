@@ -10,12 +10,13 @@ pub module
 must only panic explicitly
 
 import ./motor { Motor, Step }
+import ./src/baseline { ages_by }
 import ./src/drift { Drift }
 import ./src/hands { Hands, on_dial }
 import ./src/marzullo { encloses_majority, has_majority, is_fair, is_plausible, supports }
 import ./src/steering {
   SteeredClock, chases_estimate, checks_forecast, closes_by, cuts_lag, follows_span, is_part_of,
-  is_within_limit, runs_at_learned_rate, runs_forecast,
+  is_within_limit, measures_soundly, runs_at_learned_rate, runs_forecast,
 }
 import ./src/zone
 
@@ -101,6 +102,7 @@ pub fn Driver.tick<n>(edit self, elapsed: Duration) fails TickError uses Motor {
     runs_at_learned_rate(old @clock, elapsed, @clock)
       and chases_estimate(old @clock, elapsed, @clock)
       and runs_forecast(old @clock, elapsed, @clock)
+      and ages_by(old @clock.baseline, elapsed, @clock.baseline)
   }
 
   // So if the limit leaves room for the trim, an error closes, and a clock that has none coasts at
@@ -187,10 +189,11 @@ pub fn Driver.poll<n>(edit self, reports: [Span?; n]) -> Agreement<n> {
 
   claim (@trim_ppb() - (old self).trim_ppb()).abs() * 40 <= @clock.drift.limit * 1000
 
-  // What it confirms about the rate is right for any true time at which the liars are a minority.
+  // What it finds out about the rate is right for any true time at which the liars are a minority.
   claim every truth: Moment {
     if result.span is not none and is_plausible(reports, truth) {
       checks_forecast(old @clock, Span { earliest: truth, latest: truth }, @clock)
+        and measures_soundly(old @clock, truth, @clock)
     }
   }
 
@@ -297,6 +300,17 @@ pub spec fn Driver.last_confirmed_step<n>(self) -> Int { @hands.position }
 pub spec fn Driver.is_in_doubt<n>(self) -> Bool { @hands.is_in_doubt }
 pub spec fn Driver.step<n>(self) -> Step { @hands.step }
 pub spec fn Driver.local_micros<n>(self) -> Int { @now().micros() + @offset().micros() }
+
+pub spec fn Driver.measured_micros<n>(self) -> Int { @clock.baseline.age_micros() }
+
+pub spec fn Driver.allows_trim<n>(self, trim_ppb: Int, truth: Moment) -> Bool {
+  @clock.baseline.allows(trim_ppb, truth)
+}
+
+pub spec fn Driver.finds_likely<n>(self, trim_ppb: Int) -> Bool {
+  likely = @clock.baseline.likely_rates()
+  likely.low_ppb <= trim_ppb <= likely.high_ppb
+}
 
 pub spec fn Driver.keeps_same_time<n>(self, other: Driver<n>) -> Bool {
   identical(@clock, other.clock)

@@ -19,6 +19,37 @@ pub type Baseline {
   longest_gap: Duration = 0s,  // Between two sightings, since the measuring last began.
 } where -4 * billion <= rates.low_ppb and rates.high_ppb <= 4 * billion and longest_gap >= 0s
 
+// Says that at this trim, the sighting leads to the true time.
+spec fn leads_to(sighting: Sighting?, trim_ppb: Int, truth: Moment) -> Bool {
+  from = sighting else return true
+  femtos = truth.micros() * 1_000_000_000 - from.age.micros() * (1_000_000_000 + trim_ppb)
+  from.span.earliest.micros() * 1_000_000_000 <= femtos <= from.span.latest.micros() * 1_000_000_000
+}
+
+// Says that nothing that's been measured rules out this trim, given the true time.
+pub spec fn Baseline.allows(self, trim_ppb: Int, truth: Moment) -> Bool {
+  @rates.low_ppb <= trim_ppb <= @rates.high_ppb
+    and leads_to(@first, trim_ppb, truth)
+    and leads_to(@latest, trim_ppb, truth)
+}
+
+// The age of the oldest sighting.
+pub spec fn Baseline.age_micros(self) -> Int {
+  max(@first?.age else 0s, @latest?.age else 0s).micros()
+}
+
+spec fn aged(sighting: Sighting?, elapsed: Duration, after: Sighting?) -> Bool {
+  from = sighting else return after is none
+  after is some(to) and to.span == from.span and to.age == from.age + elapsed
+}
+
+// Says that the sightings got older, and the rates stayed as they were.
+pub spec fn ages_by(before: Baseline, elapsed: Duration, after: Baseline) -> Bool {
+  after.rates == before.rates
+    and aged(before.first, elapsed, after.first)
+    and aged(before.latest, elapsed, after.latest)
+}
+
 pub fn Baseline.new(drift_limit: Ppm) -> Baseline {
   // A rate beyond this means that the time jumped, as it does when a majority lies.
   most = 4 * drift_limit * 1000
@@ -35,6 +66,7 @@ pub fn Baseline.likely_rates(self) -> Rates {
 
 pub fn Baseline.advance(edit self, elapsed: Duration) {
   require elapsed >= 0s
+  claim ages_by(old self, elapsed, self)
 
   if edit @first is some(sighting) { sighting.age += elapsed }
   if edit @latest is some(sighting) { sighting.age += elapsed }
@@ -42,6 +74,12 @@ pub fn Baseline.advance(edit self, elapsed: Duration) {
 
 // Narrows the rates by a span that has the true time now.
 pub fn Baseline.observe(edit self, span: Span) {
+  claim every trim_ppb: Int {
+    every truth: Moment {
+      if (old self).allows(trim_ppb, truth) and span.has(truth) { @allows(trim_ppb, truth) }
+    }
+  }
+
   gap = @latest?.age else 0s
   fresh = Baseline.new(@drift_limit)
   if narrowed(@rates, @first, span) is some(rates) {
@@ -64,6 +102,14 @@ pub fn Baseline.observe(edit self, span: Span) {
 // Returns those of the rates that lead from some moment of a sighting to some moment of a span,
 // rounded outward, or none if there are none.
 fn narrowed(rates: Rates, sighting: Sighting?, span: Span) -> Rates? {
+  claim every trim_ppb in rates.low_ppb..=rates.high_ppb {
+    every truth: Moment {
+      if leads_to(sighting, trim_ppb, truth) and span.has(truth) {
+        result is some(left) and left.low_ppb <= trim_ppb <= left.high_ppb
+      }
+    }
+  }
+
   from = sighting else return rates
   counted = i128(from.age.micros())
   if counted == 0 { return rates }

@@ -2,7 +2,7 @@
 // true time, which a poll may move at once, and the reported time, which chases the estimate at a
 // limited rate.
 
-import ./baseline { Baseline }
+import ./baseline { Baseline, ages_by }
 import ./drift { Drift, Finding, Ppm, heads_for, learns_cautiously }
 import ./marzullo { Span }
 
@@ -31,7 +31,7 @@ pub type SteeredClock {
   pub readonly slew_limit: Ppm,
   pub readonly coast_limit: CoastLimit,
   pub readonly drift: Drift,
-  baseline: Baseline,
+  pub readonly baseline: Baseline,
   reported: Femtos,
   estimate: Femtos,
   forecast: Forecast = Forecast { earliest: -last_femto, latest: last_femto },
@@ -215,6 +215,13 @@ pub spec fn checks_forecast(before: SteeredClock, span: Span, after: SteeredCloc
       or (change == 0 and after.forecast.latest == before.forecast.latest))
 }
 
+// Says that no trim was ruled out that's right, if this is the true time.
+pub spec fn measures_soundly(before: SteeredClock, truth: Moment, after: SteeredClock) -> Bool {
+  every trim_ppb: Int {
+    if before.baseline.allows(trim_ppb, truth) { after.baseline.allows(trim_ppb, truth) }
+  }
+}
+
 // Says that the lag is what it was or the coast limit, whichever is smaller, on the same side, and
 // that only the estimate changed.
 pub spec fn cuts_lag(before: SteeredClock, after: SteeredClock) -> Bool {
@@ -245,6 +252,7 @@ pub fn SteeredClock.advance(edit self, elapsed: Duration) fails TickError {
   }
 
   claim if succeeds { runs_forecast(old self, elapsed, self) }
+  claim if succeeds { ages_by(old @baseline, elapsed, @baseline) }
 
   // A tick is only refused if it's negative, or could reach the end of time at double speed.
   claim if elapsed < 0s { fails }
@@ -286,6 +294,10 @@ pub fn SteeredClock.steer(edit self, span: Span, guide: Span, plausible: Span) {
           @estimate_error(truth) <= (old self).estimate_error(truth)
         }
     }
+  }
+
+  claim every truth: Moment {
+    if plausible.has(truth) { measures_soundly(old self, truth, self) }
   }
 
   @drift.confirm(@forecast.check(to_femtos(plausible.earliest), to_femtos(plausible.latest)))
