@@ -35,7 +35,9 @@
 - The references measure a range of rates: those that lead from one majority's reports to each later one's, whichever minority lied. When no rate fits, the measuring begins again from the majority before, or from this one if even that takes over four times `drift_limit`.
 - The likely rates are that range, with some leeway for an oscillator that wanders. The leeway is a fortieth of `drift_limit`, divided by one more than the hours in the longest gap between the majorities that measured it.
 - Each majority moves the learned rate toward the likely rates, even if it doesn't move the estimate. Among them, the corrections teach it. A correction that's too large for drift to explain teaches nothing. That's one of over four times what `drift_limit` allows since the last correction.
-- The learned rate gets at most a fortieth of `drift_limit` beyond a rate that the references have borne out, which takes two polls that the old rate can't both explain, whichever minority lied in each. So coarse references teach slowly: 50 ppm takes hours to learn from spans of ±10 ms, and up to two weeks from spans of ±1 s. When only a bare majority answers, any one of them may be the honest one, so they teach as one reference would whose report enclosed them all.
+- The learned rate gets at most a fortieth of `drift_limit` beyond a rate that the references have borne out, which takes two polls that the old rate can't both explain, whichever minority lied in each. So coarse references teach slowly: learning 50 ppm to within 10 takes hours from spans of ±10 ms, and up to two weeks from spans of ±1 s. When only a bare majority answers, any one of them may be the honest one, so they teach as one reference would whose report enclosed them all.
+- Rule 13 works within rules 2, 5 and 8. Each coast closes at most `coast_limit`, so at 0 the clock only closes its error during visits. A bare majority that has one very wide report teaches as slowly as that report would, even if all are honest.
+- `drift_limit` bounds the rate that cancels the drift. An oscillator that's 200 ppm slow needs 200.04 ppm, so it's just beyond the default.
 - The dial has twelve hours, and whole turns don't count. The hands are right when they show local time, rounded down to a step. A step divides an hour exactly, and a positive pulse brings the hands to an even step, counted from twelve o'clock.
 - Hands that are ahead by an hour or less wait, and any other wrong hands are owed the pulses that bring them forward to be right, whatever made them wrong. How far ahead they wait is measured from where right hands would be, so it's a whole number of steps.
 - An unconfirmed pulse stays owed, and each tick repeats it until it's confirmed, even if the hands are then to wait. Whatever else is owed, or how far ahead they wait, is counted from the step that it leads to, so they can be waiting with 1 owed.

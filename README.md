@@ -46,7 +46,9 @@ fn main() {
 
 `Settings` has `slew_limit` (1000 ppm, or 3.6 seconds an hour), `drift_limit` (200 ppm), `step` (one minute, and it has to divide an hour), `coast_limit` (10 seconds), `zone` (UTC) and `prefers_first` (off). The reported time never jumps, so start it roughly right: by default, an error of a minute takes 17 hours to close.
 
-A poll with no majority cuts the error that's left to close down to `coast_limit` and forgets the rest, in case the last majority lied. The next majority steers in full. Only a poll cuts a correction, so go on polling through an outage. If your references only come in briefly, set `coast_limit` above what the oscillator can drift between visits, or the clock may never catch up.
+A poll with no majority cuts the error that's left to close down to `coast_limit` and forgets the rest, in case the last majority lied. The next majority steers in full. Only a poll cuts a correction, so go on polling through an outage.
+
+References that only come in briefly are enough to learn a steady drift and catch up, but it takes many visits. By default a poll teaches at most 5 ppm, a short visit may teach no more than that, and each coast closes at most 10 seconds. With one majority a day, a clock that's 150 ppm and two minutes fast is right within two months. References that give whole seconds teach the rate to within 10 ppm in two weeks, if they're polled at least every four hours.
 
 A majority is of all the references, silent ones included. While some are silent, a liar can complete one, and so move the time anywhere within what the honest reports allow: with two of five silent and two good to ±1 s, the fifth can put the clock a second off. It can't teach a rate that's far wrong. The price is that the rate is learned more slowly when some are silent and the rest are coarse or disagree.
 
@@ -117,14 +119,17 @@ A reference is *honest* in a poll if its report contains the true time, and *lie
 - The accepted span is the smallest that encloses every moment that more than half of the references support, and exactly those that answered and missed it are rejected.
 - Whenever most references are honest, the span contains the true time, and every honest reference is accepted. The poll then doesn't move the estimate further from the true time, unless it accepts a preferred reference that's wrong.
 - A poll with a majority steers by the span, or by the preferred reference's report if that reference is accepted. An estimate outside what it steers by moves toward the middle of that, going no further inside than it was outside.
-- If that would leave the estimate outside the span, it goes to the span's nearer edge. A poll that doesn't move the estimate doesn't change the learned rate.
+- If that would leave the estimate outside the span, it goes to the span's nearer edge.
 - While fewer than half of the references lie, a poll with a majority leaves the estimate between the earliest and the latest time that any honest report allows, even if a liar is preferred. So this limit is only as tight as your coarsest honest reference.
 - `prefers_first` never changes the span or a verdict. A poll that doesn't accept the first reference does exactly the same to the time and the rate whether it's on or off.
 - A poll with no majority cuts a lag of over `coast_limit` down to that, on the same side, and changes nothing else. If the lag is within that limit, it changes nothing.
 
 **The learned rate**
-- It starts at 0, stays within `drift_limit`, and only changes in a poll.
-- One poll changes it by at most a fortieth of that limit, and only in the direction that the estimate moved. A move teaches nothing if it's over four times what an oscillator at that limit could have drifted since the last move.
+- It starts at 0, stays within `drift_limit`, and only changes in a poll with a majority.
+- One poll changes it by at most a fortieth of that limit.
+- The driver measures a range of *likely rates* from the reports. If the drift is steady, and a rate within `drift_limit` cancels it, that rate is always among them. This holds however the clock started, so long as fewer than half of the references lie in every poll that has a majority. That the range narrows is only tested.
+- A majority leaves the rate among the likely ones, or takes it as far toward them as it may. It stops at the limits above, and at a fortieth of `drift_limit` from the last rate that the references bore out.
+- Any other change is in the direction that the estimate moved. A move teaches nothing if it's over four times what an oscillator at that limit could have drifted since the last move.
 - A minority can't teach a rate that's far wrong, and nor can a wrong start. The learned rate's error is never more than a twentieth of `drift_limit` (10 ppm by default) above the smallest that it has been. The error is how far it is from cancelling any drift in the range that the oscillator wanders in. This holds so long as fewer than half of the references lie in every poll that has a majority, even if a liar is preferred or others are silent.
 
 **Local time**
@@ -143,15 +148,17 @@ A reference is *honest* in a poll if its report contains the true time, and *lie
 
 ## Where the proofs stop
 - The rules about one call are proved for drivers of 1, 3, 5 and 16 references, and that no call can panic for 1, 3 and 16. Finding the span, each step of the steering and sending the pulses are also proved separately, for any number.
-- The rules about a whole run of calls are proved only for 5 references (proved.stet). They include the limit on an outage, that a minority can't teach a wrong rate, and where the hands really are. Two rules about one poll are also proved only for 5: that liars can't take the estimate beyond the honest reports, and what `prefers_first` leaves unchanged.
+- The rules about a whole run of calls are proved only for 5 references (proved.stet). They include the limit on an outage, that a minority can't teach a wrong rate, that the right rate is a likely one, and where the hands really are. Two rules about one poll are also proved only for 5: that liars can't take the estimate beyond the honest reports, and what `prefers_first` leaves unchanged.
 - Where the hands really are is proved on a model, src/simulated/scripted_motor.stet. Your motor has to behave as that does: its hands start right or where you told the driver, and it ignores a repeated polarity, never acts on a pulse after it has answered, and never confirms a pulse that it lost.
 - In that model, a positive pulse always leads to an even step, even after someone has moved the hands. **If you turn the hands without turning the motor, move them an even number of steps.** Otherwise they end up a step slow, even if you tell the driver what they show.
 - Your motor may allocate, panic or never return. The proofs don't cover what it does.
 - The rule on a wrong rate is proved for runs that poll after every tick. It says nothing about a run in which half or more of the references lied in a poll that had a majority. That the rate recovers from that is only tested.
-- The limits on learning would also hold of a driver that learned nothing, and nothing is proved about how close the reported time is to the true time.
+- That the right rate is a likely one is proved for runs of up to 36,000 years that poll after every tick, and in which one whole number of parts per billion cancels the drift of every tick exactly.
+- Nothing is proved about how soon the rate is learned, or that it ever is, or about how close the reported time is to the true time.
 
 ## What's only tested
-- How much a correction teaches, and that the drift is learned well enough to coast on, by three good references in five as well as by all five. A minority can hold that up for as long as it misbehaves: by keeping the span wide, by one wide report while others are silent, or as a preferred reference that's wrong. The clock then coasts at the rate that it had, which may be the bare oscillator's.
+- That honest references teach a steady drift, and the clock then catches up (learning.tests). The tests draw drifts of up to 199 ppm, starts up to two hours wrong, visits up to 30 days apart, and where the true time falls in the reports.
+- How much a correction teaches, and that the drift is learned well enough to coast on, by three good references in five as well as by all five. A minority can hold that up for as long as it misbehaves: by keeping the span wide, or by one wide report while others are silent. The clock then coasts at the rate that it had, which may be the bare oscillator's.
 - The default settings, and that a fine preferred reference keeps the clock within 5 ms in the example above.
 - Which moments are in summer time. The tests compare them with a calendar of their own, for each week and weekday of February from 1970 to 9999, and for drawn rules until 2110. The proofs about the hands take `offset()` as local time's.
 - That a clock in UTC gets one pulse for each step of reported time, while it's under eleven hours behind and you tell it nothing.

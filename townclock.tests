@@ -333,6 +333,18 @@ test "a preferred liar who creeps across the span can't teach a wrong rate" {
   }
 }
 
+test "a preferred liar who jumps back and forth can't stop the rate from being learned" {
+  var driver = Driver<3>.new(noon, preferring), truth = noon
+  for minute in 0..7 * 1440 {
+    truth += 1m
+    driver.tick(60.003s)
+    lie = truth + minute % 2 * 100ms
+    _ = driver.poll([Span.around(lie, 1ms), Span.around(truth, 500ms), Span.around(truth, 500ms)])
+  }
+
+  expect (driver.trim_ppb() + 50_000).abs() <= 10_000
+}
+
 test "a jammed motor doesn't hold up the time, and the hands catch up afterward" {
   var driver = Driver<1>.new(noon)
   Motor.pulse.answer_next(:unconfirmed)
