@@ -40,7 +40,7 @@
 - `drift_limit` bounds the rate that cancels the drift. An oscillator that's 200 ppm slow needs 200.04 ppm, so it's just beyond the default.
 - The dial has twelve hours, and whole turns don't count. The hands are right when they show local time, rounded down to a step. A step divides an hour exactly, and a positive pulse brings the hands to an even step, counted from twelve o'clock.
 - Hands that are ahead by an hour or less wait, and any other wrong hands are owed the pulses that bring them forward to be right, whatever made them wrong. How far ahead they wait is measured from where right hands would be, so it's a whole number of steps.
-- An unconfirmed pulse stays owed, and each tick repeats it until it's confirmed, even if the hands are then to wait. Whatever else is owed, or how far ahead they wait, is counted from the step that it leads to, so they can be waiting with 1 owed.
+- An unconfirmed pulse stays owed, and each tick repeats it until it's confirmed, even if the hands are then to wait. Whatever else is owed, or how far ahead they wait, is counted from the step that it leads to, so they can be waiting with 1 owed. A motor that's working has to confirm a pulse that it ignores as a repeat.
 - Telling the driver what the hands show replaces its count, forgets any unconfirmed pulse, and sends nothing until the next tick. Whole turns and any part of a step are dropped, and a negative reading counts back from twelve.
 - A single tick sends all the pulses that are owed, so a motor that needs a rest between them answers `:unconfirmed`. Such a motor only catches up if ticks come more often than steps.
 - The reported time is UTC, with no leap seconds. Local time is that plus the zone's standard offset, which is whole minutes from -12 to +14 hours, and an hour more in summer time.

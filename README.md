@@ -52,7 +52,7 @@ References that only come in briefly are enough to learn a steady drift and catc
 
 A majority is of all the references, silent ones included. While some are silent, a liar can complete one, and so move the time anywhere within what the honest reports allow: with two of five silent and two good to ±1 s, the fifth can put the clock a second off. It can't teach a rate that's far wrong. The price is that the rate is learned more slowly when some are silent and the rest are coarse or disagree.
 
-Pulses alternate in polarity, and a positive one brings the hands to an even step, counted from twelve o'clock. **Your motor has to ignore a pulse of the same polarity as the last one that moved it,** as a tower clock's does. Then it can answer `:unconfirmed` whenever it's busy or unsure, and the next tick repeats that pulse. Tick only one driver for each motor: a copy keeps its own count of the steps, and would send them again.
+Pulses alternate in polarity, and a positive one brings the hands to an even step, counted from twelve o'clock. **Your motor has to ignore a pulse of the same polarity as the last one that moved it,** as a tower clock's does. Then it can answer `:unconfirmed` whenever it's busy or unsure, and the next tick repeats that pulse. **A motor that's working has to confirm a pulse that it ignores as a repeat,** since the hands are already at that step. If it only confirms when it sees them move, one lost confirmation stops them for good. Tick only one driver for each motor: a copy keeps its own count of the steps, and would send them again.
 
 ## Following your best reference
 The clock normally steers by the accepted span, so coarse references that are a majority by themselves let it drift to the edge of what they allow. With `Settings { prefers_first: true }`, a poll that accepts the first reference steers by its report instead. If it's silent or rejected, the poll steers by the span, and with no majority it coasts. It has one vote, like the rest.
@@ -97,7 +97,7 @@ fn main() {
 }
 ```
 
-A reading that's one step behind does no lasting harm, since the motor ignores the first pulse. If the power went partway through a run of pulses, the stored reading may be further out, and the driver can't know. Then read the dial, and tell it that.
+A reading that's one step behind does no lasting harm, since the motor ignores the first pulse, and confirms it. If the power went partway through a run of pulses, the stored reading may be further out, and the driver can't know. Then read the dial, and tell it that.
 
 ## The demo
 `townclock/simulation` has a town with a wandering oscillator and references that go silent, stick, creep, conspire and report nonsense. `townclock/dial` has simulated hands. demo/main.stet runs a year of them in London, with both changes of summer time, polling five references every minute, in about a fifth of a second:
@@ -162,6 +162,7 @@ A reference is *honest* in a poll if its report contains the true time, and *lie
 - The default settings, and that a fine preferred reference keeps the clock within 5 ms in the example above.
 - Which moments are in summer time. The tests compare them with a calendar of their own, for each week and weekday of February from 1970 to 9999, and for drawn rules until 2110. The proofs about the hands take `offset()` as local time's.
 - That a clock in UTC gets one pulse for each step of reported time, while it's under eleven hours behind and you tell it nothing.
+- That the hands carry on after a lost confirmation, if the motor confirms the repeat that it ignores.
 - That a stored reading that's one step behind still puts the hands right after a power cut.
 - Accuracy. In each of six simulated years (test/year.stet), the clock is within 50 ms for over 95% of the time, and after the first day it's never 3 seconds off. That's no bound on other years, since a majority that tells the same lie is believed.
 - Speed. Each of those years has to take under ten seconds.

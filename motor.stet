@@ -9,12 +9,16 @@ pub type Step = Duration where it > 0s and 1h.micros() % it.micros() == 0
 // negative one to an odd step.
 pub type Polarity = positive | negative
 
-// A pulse is unconfirmed if the hands may not have moved, as when the motor is busy or jammed, or
+// A pulse is confirmed if the hands are at the step that it leads to, whether it moved them or they
+// were there already. It's unconfirmed if they may not be, as when the motor is busy or jammed, or
 // its answer was lost.
 pub type Outcome = confirmed | unconfirmed
 
 // As in a real tower clock, the motor has to ignore a pulse of the same polarity as the last one
 // that moved it. That's what makes it safe to repeat an unconfirmed pulse.
+//
+// A motor that's working has to confirm a pulse that it ignores as a repeat, since the hands are
+// already at that step. Otherwise the driver repeats it for ever, and the hands stop.
 pub port Motor {
   pulse(polarity: Polarity) -> Outcome
 }
