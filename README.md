@@ -38,13 +38,15 @@ fn main() {
 |-|-|
 | `Driver<n>.new(start, settings)` | Starts a clock with n references at a time in UTC, and assumes that its hands are right. |
 | `tick(elapsed)` | Runs the clock on by what the oscillator counted, and pulses the motor. It fails, changing nothing, if that's negative or would run past the last Moment. |
-| `poll(reports)` | Takes a Span, or `none`, from each reference, and returns the agreed span and a verdict on each. The reports must be about the moment of the latest tick, so widen them by any delay. |
+| `poll(reports)` | Takes a Span, or `none`, from each reference, and returns the agreed span and a verdict on each. The reports must be about the moment of the latest tick, so widen each at both ends by the counter's smallest unit, as well as by any delay. |
 | `tell_hands(shows)` | Tells the driver what the hands really show, as a time past twelve. It forgets any unconfirmed pulse, and sends nothing until the next tick. |
 | `now()`, `offset()` | Return the reported time, which is UTC, and what's added to it to make local time. |
 | `hands_show()`, `waiting_ahead()` | Return what the hands show by their confirmed pulses, as a time past twelve, and how far ahead they're waiting, or 0. |
 | `lag()`, `trim_ppb()`, `pulses_owed()` | Return the error that's left to close, the learned correction to the rate, and the pulses that are due but unconfirmed. |
 
 `Settings` has `slew_limit` (1000 ppm, or 3.6 seconds an hour), `drift_limit` (200 ppm), `step` (one minute, and it has to divide an hour), `coast_limit` (10 seconds), `zone` (UTC) and `prefers_first` (off). The reported time never jumps, so start it roughly right: by default, an error of a minute takes 17 hours to close.
+
+**Widen each report at both ends by the smallest unit of the counter that you read the oscillator by, as well as by any delay.** With a counter of whole seconds, a reference that's good to ±10 ms should report ±1.01 s. Otherwise the driver takes the counter's rounding for drift, and can learn a rate that's far wrong.
 
 A poll with no majority cuts the error that's left to close down to `coast_limit` and forgets the rest, in case the last majority lied. The next majority steers in full. Only a poll cuts a correction, so go on polling through an outage.
 
@@ -159,6 +161,7 @@ A reference is *honest* in a poll if its report contains the true time, and *lie
 ## What's only tested
 - That honest references teach a steady drift, and the clock then catches up (learning.tests). The tests draw drifts of up to 199 ppm, starts up to two hours wrong, visits up to 30 days apart, and where the true time falls in the reports.
 - How much a correction teaches, and that the drift is learned well enough to coast on, by three good references in five as well as by all five. A minority can hold that up for as long as it misbehaves: by keeping the span wide, or by one wide report while others are silent. The clock then coasts at the rate that it had, which may be the bare oscillator's.
+- That a coarse counter doesn't teach a wrong rate, if the reports are widened for it.
 - The default settings, and that a fine preferred reference keeps the clock within 5 ms in the example above.
 - Which moments are in summer time. The tests compare them with a calendar of their own, for each week and weekday of February from 1970 to 9999, and for drawn rules until 2110. The proofs about the hands take `offset()` as local time's.
 - That a clock in UTC gets one pulse for each step of reported time, while it's under eleven hours behind and you tell it nothing.

@@ -185,3 +185,30 @@ test "reports a second wide teach any steady drift in two weeks, wherever the tr
     if trial.truth >= noon + 14 * day { expect trial.rate_error_ppb() <= 10_000 }
   }
 }
+
+// Returns the furthest that the rate gets from 0 in 1,440 rounds, if a perfect oscillator is read
+// in whole units.
+fn worst_trim_ppb(unit: Duration, interval: Duration, error: Duration) -> Int {
+  var driver = Driver<3>.new(noon), counted = 0s, worst = 0
+  for round in 1..=1440 {
+    reading = round * interval / unit * unit
+    driver.tick(reading - counted)
+    counted = reading
+
+    report: Span? = Span.around(noon + round * interval, error)
+    _ = driver.poll([report; 3])
+    worst = max(worst, driver.trim_ppb().abs())
+  }
+
+  worst
+}
+
+test "a counter of whole seconds teaches a wrong rate, unless the reports are widened for it" {
+  expect worst_trim_ppb(1s, 60.01s, 10ms) > 100_000
+  expect worst_trim_ppb(1s, 60.01s, 1.01s) <= 10_000
+}
+
+test "no counter teaches a wrong rate if the reports are widened by its unit" (extra_ms: i16) {
+  unit = each(1ms, 55ms, 1s, 1m)
+  expect worst_trim_ppb(unit, 1m + Int(extra_ms) * 1ms, unit + each(0s, 10ms)) <= 10_000
+}

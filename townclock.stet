@@ -153,6 +153,9 @@ pub fn Driver.tick<n>(edit self, elapsed: Duration) fails TickError uses Motor {
 // Steers by what the references say that the time was at the latest tick. Pass none for one that
 // didn't answer. If there's no majority, the clock coasts: it keeps the rate that it has learned,
 // and goes on closing no more than `coast_limit` of any error that it already knew of.
+//
+// Widen each report at both ends by the smallest unit of the oscillator's counter, as well as by
+// any delay. Otherwise the counter's rounding is taken for drift.
 pub fn Driver.poll<n>(edit self, reports: [Span?; n]) -> Agreement<n> {
   claim never allocates
   claim terminates

@@ -32,7 +32,8 @@ fn main() {
   for minute in 1..=365 * 24 * 60 {
     (offset, showed) = (driver.offset(), dial.past_twelve())
 
-    // Tick first, since the reports are taken to be about the time of the latest tick.
+    // Tick first, since the reports are taken to be about the time of the latest tick. Real ones
+    // have to be widened at both ends by the counter's smallest unit, as well as by any delay.
     elapsed = town.wait(1m)
     with Motor = edit dial { driver.tick(elapsed) }
     tally.add(driver.poll(town.reports()))
