@@ -9,7 +9,7 @@
 3. Whenever most of my references are honest, the accepted span contains the true time, and no honest reference is rejected.
 4. The accepted span is the smallest that encloses every moment that a majority supports, and the references that miss it are rejected.
 5. While fewer than half of my references lie, they can't teach the clock a rate that's far wrong, however many of the others are silent, and nor can a wrong start. Nor can they steer it outside what the honest reports allow. With no majority, it coasts.
-6. The hands get exactly the pulses that local time calls for, with none lost or doubled. Whenever no pulse is owed, they really show local time or are waiting at most an hour ahead of it, whichever pulses and confirmations were lost, so long as what I told the driver was true.
+6. The hands get exactly the pulses that local time calls for, with none lost or doubled. Whenever no pulse is owed, they really show local time or are waiting at most an hour ahead of it, whichever pulses and confirmations were lost, so long as what I told the driver was true, and hands that were turned without the motor were moved an even number of steps in all.
 7. Memory stays fixed, however long the clock runs, and no call can crash the driver.
 8. From a poll with no majority until the next majority, the clock stays within `coast_limit` of where the learned rate alone would take it, if the slew limit has room for that rate.
 9. Neither the zone nor anything about the hands ever changes the reported time, a verdict or the learned rate.

@@ -101,6 +101,8 @@ fn main() {
 
 A reading that's one step behind does no lasting harm, since the motor ignores the first pulse, and confirms it. If the power went partway through a run of pulses, the stored reading may be further out, and the driver can't know. Then read the dial, and tell it that.
 
+**Hands that are turned without the motor have to be moved an even number of steps in all.** Then tell the driver what they show. After an odd number, the motor ignores the next pulse as a repeat, so the hands end up a step slow, and telling the driver that doesn't help. The cure is to turn them one more step, and tell the driver.
+
 ## The demo
 `townclock/simulation` has a town with a wandering oscillator and references that go silent, stick, creep, conspire and report nonsense. `townclock/dial` has simulated hands. demo/main.stet runs a year of them in London, with both changes of summer time, polling five references every minute, in about a fifth of a second:
 
@@ -142,7 +144,7 @@ A reference is *honest* in a poll if its report contains the true time, and *lie
 - A new driver counts its hands as right. Telling it replaces that count with your reading, less whole turns and any part of a step, forgets any unconfirmed pulse and sends nothing.
 - Counting from the step that any unconfirmed pulse leads to, hands that are up to an hour ahead wait, and `waiting_ahead()` is how far. `pulses_owed()` is exactly that unconfirmed pulse, and the steps that bring any other hands forward to be right.
 - Each pulse is owed, is for the step after the last confirmed one, and has that step's polarity. A tick that succeeds sends all that are owed, but stops at the first that's unconfirmed.
-- Whichever pulses and confirmations are lost, so long as what you told the driver was true, the hands really show `hands_show()`, or a step more while a pulse is owed. Whenever none is owed, they show local time, or are `waiting_ahead()` ahead of it, which is at most an hour.
+- Whichever pulses and confirmations are lost, so long as what you told the driver was true and any turns without the motor came to an even number of steps, the hands really show `hands_show()`, or a step more while a pulse is owed. Whenever none is owed, they show local time, or are `waiting_ahead()` ahead of it, which is at most an hour.
 
 **Memory and panics**
 - Starting a driver, polling, ticking and telling allocate nothing, even when pulses are sent. The compiler checks this.
@@ -152,7 +154,7 @@ A reference is *honest* in a poll if its report contains the true time, and *lie
 - The rules about one call are proved for drivers of 1, 3, 5 and 16 references, and that no call can panic for 1, 3 and 16. Finding the span, each step of the steering and sending the pulses are also proved separately, for any number.
 - The rules about a whole run of calls are proved only for 5 references (proved.stet). They include the limit on an outage, that a minority can't teach a wrong rate, that the right rate is a likely one, and where the hands really are. Two rules about one poll are also proved only for 5: that liars can't take the estimate beyond the honest reports, and what `prefers_first` leaves unchanged.
 - Where the hands really are is proved on a model, src/simulated/scripted_motor.stet. Your motor has to behave as that does: its hands start right or where you told the driver, and it ignores a repeated polarity, never acts on a pulse after it has answered, and never confirms a pulse that it lost.
-- In that model, a positive pulse always leads to an even step, even after someone has moved the hands. **If you turn the hands without turning the motor, move them an even number of steps.** Otherwise they end up a step slow, even if you tell the driver what they show.
+- In that model, a positive pulse always leads to an even step, even after someone has moved the hands. So the proof only covers hands that were turned without the motor if that was by an even number of steps in all.
 - Your motor may allocate, panic or never return. The proofs don't cover what it does.
 - The rule on a wrong rate is proved for runs that poll after every tick. It says nothing about a run in which half or more of the references lied in a poll that had a majority. That the rate recovers from that is only tested.
 - That the right rate is a likely one is proved for runs of up to 36,000 years that poll after every tick, and in which one whole number of parts per billion cancels the drift of every tick exactly.
@@ -166,6 +168,7 @@ A reference is *honest* in a poll if its report contains the true time, and *lie
 - Which moments are in summer time. The tests compare them with a calendar of their own, for each week and weekday of February from 1970 to 9999, and for drawn rules until 2110. The proofs about the hands take `offset()` as local time's.
 - That a clock in UTC gets one pulse for each step of reported time, while it's under eleven hours behind and you tell it nothing.
 - That the hands carry on after a lost confirmation, if the motor confirms the repeat that it ignores.
+- That hands come right after they're turned an even number of steps without the motor, and that one more step cures an odd number.
 - That a stored reading that's one step behind still puts the hands right after a power cut.
 - Accuracy. In each of six simulated years (test/year.stet), the clock is within 50 ms for over 95% of the time, and after the first day it's never 3 seconds off. That's no bound on other years, since a majority that tells the same lie is believed.
 - Speed. Each of those years has to take under ten seconds.

@@ -6,7 +6,8 @@ pub module
 pub type Step = Duration where it > 0s and 1h.micros() % it.micros() == 0
 
 // Steps are counted from twelve o'clock. A positive pulse moves the hands to an even step, and a
-// negative one to an odd step.
+// negative one to an odd step. To keep that so, hands that are turned without the motor have to be
+// moved an even number of steps in all.
 pub type Polarity = positive | negative
 
 // A pulse is confirmed if the hands are at the step that it leads to, whether it moved them or they

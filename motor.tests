@@ -57,3 +57,36 @@ test "a motor that only confirms when the hands move stops at a lost confirmatio
   tick_minutes(edit driver, edit motor, 2 * 1440)
   expect motor.shows == 5m and driver.pulses_owed() > 0
 }
+
+// Turns the hands without the motor, and tells the driver what they then show.
+fn turn_hands(edit driver: Driver<3>, edit motor: TowerMotor, steps: Int) {
+  motor.shows += steps * 1m
+  driver.tell_hands(motor.shows)
+}
+
+test "hands that were turned an odd number of steps stay a step slow until they get one more" {
+  var driver = Driver<3>.new(noon), motor = TowerMotor {}
+  turn_hands(edit driver, edit motor, 5)
+  tick_minutes(edit driver, edit motor, 10)
+  expect motor.shows == 9m
+
+  (steps, shows) = each((0, 19m), (1, 20m))
+  turn_hands(edit driver, edit motor, steps)
+  tick_minutes(edit driver, edit motor, 10)
+  expect motor.shows == shows and driver.pulses_owed() == 0
+}
+
+data Turn { steps: i8, minutes_after: u8 }
+
+test "hands that were turned an even number of steps in all come right" (turns: List<Turn>) {
+  var driver = Driver<3>.new(noon), motor = TowerMotor {}
+  for turn in turns {
+    turn_hands(edit driver, edit motor, turn.steps)
+    tick_minutes(edit driver, edit motor, turn.minutes_after)
+  }
+
+  if turns.sum(turn => Int(turn.steps)) % 2 != 0 { turn_hands(edit driver, edit motor, 1) }
+
+  tick_minutes(edit driver, edit motor, 61)  // They may have to wait for an hour.
+  expect (noon + motor.shows - driver.now()) % 12h == 0s and driver.pulses_owed() == 0
+}

@@ -295,6 +295,7 @@ pub fn run_measuring(
 }
 
 // To tell the driver is to move the hands anywhere, or leave them be, and say truly what they show.
+// The motor turns with them, which is the same as moving them an even number of steps without it.
 pub type Call = tick(Duration) | poll([Span?; 5]) | tell(Duration)
 
 // Whichever pulses and confirmations are lost, the hands really show what the driver says, or the

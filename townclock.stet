@@ -225,6 +225,9 @@ pub fn Driver.poll<n>(edit self, reports: [Span?; n]) -> Agreement<n> {
 
 // Tells the driver what the hands really show, as a time past twelve. Whole turns and any part of a
 // step are dropped, and any unconfirmed pulse is forgotten. The next tick acts on it.
+//
+// Hands that are turned without the motor have to be moved an even number of steps in all, or they
+// end up a step slow. To cure that, turn them one more step, and tell the driver.
 pub fn Driver.tell_hands<n>(edit self, shows: Duration) {
   claim @hands_show().micros() == on_dial(shows.micros(), @hands.step) and not @hands.is_in_doubt
   claim identical(@clock, old @clock) and Motor.pulse never called
