@@ -1,7 +1,7 @@
 # Notes
 
 ## Open questions about the spec
-1. May the preferred reference take the estimate out of the accepted span, or keep it out? The ticket says to steer by its report, but a report only has to touch the span to be accepted. Beside two honest reports of ±500 ms, one liar's +400 ms to +1 h would put the clock 800 ms off, and a very wide report would leave it to drift for ever. Rule 5 forbids that, so for now the estimate stops at the span's nearer edge. The driver can't tell who is honest, so that holds for an honest preferred reference too.
+None.
 
 ## Rules that must always hold
 1. The clock never goes backwards.
@@ -18,6 +18,7 @@
 12. When the preferred reference is honest, and so are most of the references, a poll never moves the estimate further from the true time.
 13. If my references are honest and keep coming back with a majority, however briefly, the clock learns a steady drift that's within its limits and catches up, even from a wrong start.
 14. Only a poll with a majority changes the learned rate, by at most a fortieth of `drift_limit`, and it stays within that limit.
+15. A preferred reference never takes or keeps the estimate outside the accepted span, even if it's honest.
 
 ## Other rules
 - A majority is of all the references, silent ones included. So two answers out of five never steer the clock, even if they agree.
