@@ -1,6 +1,5 @@
+import ./tests/helpers { forever, noon }
 import ./townclock { Driver, Settings }
-
-const noon = Moment.from_seconds(1_800_014_400)
 
 // Other tests rely on these faults. With no lost confirmations, they couldn't meet a doubled pulse.
 test "a faulty motor loses pulses and confirmations about equally often" {
@@ -41,7 +40,7 @@ test "the seed chooses the faults" {
 }
 
 test "hands that start at the first Moment lose no step" {
-  first = Moment.epoch() - Duration.from_seconds(Int.max_value())
+  first = Moment.epoch() - forever
   var dial = Dial.new(first, 1h), driver = Driver<1>.new(first, Settings { step: 1h })
   with Motor = edit dial { driver.tick(2h) }
   expect dial.shows == driver.now().round_down(1h) and dial.steps_taken == 2

@@ -1,9 +1,8 @@
 // Checks that the hands come right if the motor and its owner do as they're asked, and what happens
 // if they don't.
 
+import ./tests/helpers { noon }
 import ./townclock { Driver }
-
-const noon = Moment.from_seconds(1_800_014_400)
 
 // It starts at noon, and goes by the last polarity that moved it.
 data TowerMotor {

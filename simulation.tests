@@ -1,4 +1,4 @@
-const noon = Moment.from_seconds(1_800_014_400)
+import ./tests/helpers { noon }
 
 test "the oscillator counts at the rate that it drifts, even in short ticks" (seed: u32) {
   var town = Town<1>.new(noon, seed), counted = 0s

@@ -1,13 +1,9 @@
-import time
-import ./motor { Motor, Outcome, Polarity }
+import ./motor { Motor, Polarity }
 import ./dial { Dial }
 import ./src/simulated/scripted_motor { Fate, ScriptedMotor }
-
-const noon = Moment.from_seconds(1_800_014_400)
+import ./tests/helpers { CountingMotor, forever, noon, preferring, says, utc }
 
 with Motor = Dial.new(noon, 1m)
-
-fn says(time: Moment) -> Span? { Span.around(time, 10ms) }
 
 test "the clock follows the majority, and the hands follow the clock" {
   var driver = Driver<3>.new(noon)
@@ -123,7 +119,6 @@ test "a clock whose references only come in at night still finds the time and th
 }
 
 test "a lie at either end of time is cut, unless the coast limit is as long" {
-  forever = Duration.from_seconds(Int.max_value())
   way = each(-1, 1)
   lie = Moment.epoch() + way * forever
   (limit, kept) = each((10s, way * 10s), (forever, lie - noon))
@@ -148,8 +143,6 @@ test "a liar who stretches the span can't pull a right clock toward its middle" 
   expect agreement.span == Span { earliest: noon - 10ms, latest: noon + 59m + 10ms }
   expect driver.lag() == 0s
 }
-
-const preferring = Settings { prefers_first: true }
 
 // A report whose ends are counted from noon.
 fn between(earliest: Duration, latest: Duration) -> Span? {
@@ -243,7 +236,6 @@ test "a preferred liar can't take the estimate out of the span, or keep it out" 
 }
 
 test "a preferred reference that reports all of time doesn't leave the clock to drift" {
-  forever = Duration.from_seconds(Int.max_value())
   all_time = Span { earliest: Moment.epoch() - forever, latest: Moment.epoch() + forever }
   var driver = Driver<3>.new(noon, preferring), truth = noon
   for _ in 0..1440 {
@@ -434,7 +426,7 @@ test "telling the driver forgets an unconfirmed pulse" {
 }
 
 test "a reading of any size or sign is taken round the dial" {
-  forever = Duration.from_seconds(Int.max_value())  // This is 9:30:06 past twelve.
+  // On the dial, `forever` is 9:30:06.
   (told, shows) = each((12h, 0s), (-1us, 11h + 59m), (forever, 9h + 30m), (-forever, 2h + 29m))
   var driver = Driver<1>.new(noon)
   driver.tell_hands(told)
@@ -600,10 +592,6 @@ test "a clock with no references coasts" {
   expect driver.poll([]).span is none
 }
 
-fn utc(text: Str) -> Moment {
-  time.parse("{text}:00Z") else panic("the test has a bad time")
-}
-
 const london = Zone {
   summer_time: SummerTime {
     begins: Change { month: 3, week: :last, weekday: :sunday, at: 1h },
@@ -682,16 +670,6 @@ test "steps are counted from twelve on the dial, whatever the offset" {
   expect dial.past_twelve() == shows + step
 }
 
-// This counts every pulse, where a Dial would ignore a repeated one.
-type CountingMotor { pulses: Int = 0 }
-
-CountingMotor is Motor {
-  fn pulse(edit self, _polarity: Polarity) -> Outcome {
-    @pulses += 1
-    :confirmed
-  }
-}
-
 test "a year in London has a pulse for each minute, and the hands are wrong for 59 of them" {
   set_time_limit(120s)
   var driver = Driver<1>.new(utc("2027-01-01T00:00"), Settings { zone: london })
@@ -707,7 +685,6 @@ test "a year in London has a pulse for each minute, and the hands are wrong for 
 }
 
 test "the hands show local time at either end of time" {
-  forever = Duration.from_seconds(Int.max_value())
   standard_offset = each(-12h, 14h)
   start = each(Moment.epoch() - forever, Moment.epoch() + forever - 2m)
   var driver = Driver<1>.new(start, Settings { zone: Zone { ..sydney, standard_offset } })

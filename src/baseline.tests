@@ -1,4 +1,4 @@
-const noon = Moment.from_seconds(1_800_014_400)
+import ../tests/helpers { noon }
 
 // Each poll is when it comes by the oscillator, how far the references are ahead of that, and their
 // error.

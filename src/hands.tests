@@ -1,7 +1,6 @@
 import ../dial { Dial }
+import ../tests/helpers { noon }
 import ./simulated/scripted_motor { Fate, ScriptedMotor }
-
-const noon = Moment.from_seconds(1_800_014_400)
 
 test "a pulse is sent as each step begins, and only once" with Motor = Dial.new(noon, 1m) {
   var hands = Hands.new(59s, 1m)

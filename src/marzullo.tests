@@ -1,4 +1,5 @@
 import random
+import ../tests/helpers { forever }
 
 fn at(second: Int) -> Moment { Moment.from_seconds(second) }
 fn span(from: Int, to: Int) -> Span? { Span { earliest: at(from), latest: at(to) } }
@@ -55,7 +56,7 @@ test "a negative error makes a backwards span, which supports nothing" {
 }
 
 test "a report may reach the ends of time" {
-  always: Span? = Span.around(at(0), Duration.from_seconds(Int.max_value()))
+  always: Span? = Span.around(at(0), forever)
   expect agree([always, span(1, 2), none]).span == span(1, 2)
   expect agree([always]).span == always
 }

@@ -1,5 +1,6 @@
-const noon = Moment.from_seconds(1_800_014_400)
-const last_moment = Moment.epoch() + Duration.from_seconds(Int.max_value())
+import ../tests/helpers { forever, noon }
+
+const last_moment = Moment.epoch() + forever
 
 fn clock_at(start: Moment, slew_limit: Ppm = 1000) -> SteeredClock {
   SteeredClock.new(start, slew_limit, 200, 10s)

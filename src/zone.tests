@@ -1,9 +1,6 @@
 import sim
 import tasks
-
-fn utc(text: Str) -> Moment {
-  time.parse("{text}:00Z") else panic("the test has a bad time")
-}
+import ../tests/helpers { utc }
 
 fn sunday(week: Week, month: Month, at: SinceMidnight) -> Change {
   Change { month, week, weekday: :sunday, at }

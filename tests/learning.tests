@@ -1,19 +1,13 @@
 // Checks that a clock learns a steady drift and catches up, when none of its references lies.
 
 import random
-import ./motor { Motor, Outcome, Polarity }
-import ./townclock { Driver, Span }
+import ../motor { Motor }
+import ../townclock { Driver, Span }
+import ./helpers { CountingMotor, noon }
 
-const noon = Moment.from_seconds(1_800_014_400)
 const day = 24h
 
-type GoodMotor {}
-
-GoodMotor is Motor {
-  fn pulse(self, _polarity: Polarity) -> Outcome { :confirmed }
-}
-
-with Motor = GoodMotor {}
+with Motor = CountingMotor {}
 
 // A driver with the default settings, whose oscillator is `ppm` fast.
 data Trial { driver: Driver<3>, ppm: Int, truth: Moment = noon }

@@ -1,0 +1,30 @@
+// The times, reports and motor that several files of tests use.
+
+import time
+import ../motor { Motor, Outcome, Polarity }
+import ../townclock { Settings, Span }
+
+pub const noon = Moment.from_seconds(1_800_014_400)  // 2027-01-15T12:00Z
+
+// The longest Duration, which reaches either end of time from 1970.
+pub const forever = Duration.from_seconds(Int.max_value())
+
+pub const preferring = Settings { prefers_first: true }
+
+// Reads a time such as "2027-03-28T01:00".
+pub fn utc(text: Str) -> Moment {
+  time.parse("{text}:00Z") else panic("the test has a bad time")
+}
+
+// Returns the report of a reference that claims to be good to 10 ms.
+pub fn says(moment: Moment) -> Span? { Span.around(moment, 10ms) }
+
+// This confirms and counts every pulse, where a Dial would ignore a repeated one.
+pub data CountingMotor { pulses: Int = 0 }
+
+pub CountingMotor is Motor {
+  fn pulse(edit self, _polarity: Polarity) -> Outcome {
+    @pulses += 1
+    :confirmed
+  }
+}
