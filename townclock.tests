@@ -2,6 +2,7 @@ import ./motor { Motor, Polarity }
 import ./dial { Dial }
 import ./src/simulated/scripted_motor { Fate, ScriptedMotor }
 import ./tests/helpers { CountingMotor, forever, noon, preferring, says, utc }
+import ./tests/trial { Trial }
 
 with Motor = Dial.new(noon, 1m)
 
@@ -106,16 +107,16 @@ test "with ticks alone, a correction runs to its end" {
 }
 
 test "a clock whose references only come in at night still finds the time and the rate" {
-  way = each(-1, 1)
-  start = noon + each(-2m, 2m)
-  var driver = Driver<5>.new(start), dial = Dial.new(start, 1m), truth = noon
+  var trial = Trial<5>.new(ppm: each(-150, 150), starts_fast_by: each(-2m, 2m))
   for minute in 0..10 * 1440 {
-    truth += 1m
-    with Motor = edit dial { driver.tick(1m + way * 9ms) }  // The oscillator is 150 ppm off.
-    _ = driver.poll(if minute % 1440 < 8 * 60 { majority_says(truth) } else { silence })
+    _ = trial.run_round(truth => if minute % 1440 < 8 * 60 {
+      majority_says(truth)
+    } else {
+      silence
+    })
   }
 
-  expect (driver.now() - truth).abs() <= 20ms and (driver.trim_ppb() + way * 150_000).abs() <= 100
+  expect trial.time_error() <= 20ms and trial.rate_error_ppb() <= 100
 }
 
 test "a lie at either end of time is cut, unless the coast limit is as long" {
@@ -206,17 +207,20 @@ test "a coast cuts the preferred reference's correction" {
   expect driver.lag() == 10s
 }
 
+// Returns a poll in which the other two references are honest to half a second.
+fn beside_two_coarse(first: Span, truth: Moment) -> [Span?; 3] {
+  [first, Span.around(truth, 500ms), Span.around(truth, 500ms)]
+}
+
 test "a fine reference beside two coarse ones keeps the clock within 5 ms, if it's preferred" {
   prefers_first = each(true, false)
-  var driver = Driver<3>.new(noon, Settings { prefers_first }), truth = noon
+  var trial = Trial<3>.new(ppm: 50, settings: Settings { prefers_first })
   for _ in 0..1440 {
-    truth += 1m
-    driver.tick(60.003s)
-    if prefers_first { expect (driver.now() - truth).abs() <= 5ms }
-    _ = driver.poll([Span.around(truth, 1ms), Span.around(truth, 500ms), Span.around(truth, 500ms)])
+    _ = trial.run_round(truth => beside_two_coarse(Span.around(truth, 1ms), truth))
+    if prefers_first { expect trial.time_error() <= 5ms }
   }
 
-  if not prefers_first { expect driver.now() - truth > 490ms }
+  if not prefers_first { expect trial.driver.now() - trial.truth > 490ms }
 }
 
 test "a preferred liar can't take the estimate out of the span, or keep it out" {
@@ -237,15 +241,13 @@ test "a preferred liar can't take the estimate out of the span, or keep it out" 
 
 test "a preferred reference that reports all of time doesn't leave the clock to drift" {
   all_time = Span { earliest: Moment.epoch() - forever, latest: Moment.epoch() + forever }
-  var driver = Driver<3>.new(noon, preferring), truth = noon
+  var trial = Trial<3>.new(ppm: 50, settings: preferring)
   for _ in 0..1440 {
-    truth += 1m
-    driver.tick(60.003s)
-    _ = driver.poll([all_time, says(truth), says(truth)])
-    expect (driver.now() + driver.lag() - truth).abs() <= 10ms
+    _ = trial.run_round(truth => [all_time, says(truth), says(truth)])
+    expect (trial.estimate() - trial.truth).abs() <= 10ms
   }
 
-  expect (driver.trim_ppb() + 50_000).abs() <= 100
+  expect trial.rate_error_ppb() <= 100
 }
 
 type Digit = Int where -9 <= it <= 9
@@ -299,42 +301,35 @@ test "polls follow the model, and the switch never changes a span or a verdict" 
 
 test "a preferred reference teaches the rate, once the coarse ones have borne it out" {
   way = each(-1, 1)
-  var driver = Driver<3>.new(noon, preferring), truth = noon
+  var trial = Trial<3>.new(ppm: way * 50, settings: preferring)
   for minute in 1..=7 * 1440 {
-    truth += 1m
-    driver.tick(1m + way * 3ms)
-    expect (driver.now() - truth).abs() <= 5ms
-    _ = driver.poll([Span.around(truth, 1ms), Span.around(truth, 500ms), Span.around(truth, 500ms)])
-    if minute == 5 * 60 { expect driver.trim_ppb() == -way * 5000 }
+    _ = trial.run_round(truth => beside_two_coarse(Span.around(truth, 1ms), truth))
+    expect trial.time_error() <= 5ms
+    if minute == 5 * 60 { expect trial.driver.trim_ppb() == -way * 5000 }
   }
 
-  expect (driver.now() - truth).abs() <= 1ms and (driver.trim_ppb() + way * 50_000).abs() <= 100
+  expect trial.time_error() <= 1ms and trial.rate_error_ppb() <= 100
 }
 
 test "a preferred liar who creeps across the span can't teach a wrong rate" {
   way = each(-1, 1)
-  var driver = Driver<3>.new(noon, preferring), truth = noon
+  var trial = Trial<3>.new(ppm: 0, settings: preferring)
   for minute in 0..1440 {
-    truth += 1m
-    driver.tick(1m)  // The oscillator is perfect.
-
     // It gains 167 ppm, and each jump back is too large to unteach that.
-    lie = truth + way * (minute % 100 - 50) * 10ms
-    _ = driver.poll([Span.around(lie, 0s), Span.around(truth, 500ms), Span.around(truth, 500ms)])
-    expect driver.now() + driver.lag() == lie and driver.trim_ppb().abs() <= 10_000
+    lie = way * (minute % 100 - 50) * 10ms
+    _ = trial.run_round(truth => beside_two_coarse(Span.around(truth + lie, 0s), truth))
+    expect trial.estimate() == trial.truth + lie and trial.rate_error_ppb() <= 10_000
   }
 }
 
 test "a preferred liar who jumps back and forth can't stop the rate from being learned" {
-  var driver = Driver<3>.new(noon, preferring), truth = noon
+  var trial = Trial<3>.new(ppm: 50, settings: preferring)
   for minute in 0..7 * 1440 {
-    truth += 1m
-    driver.tick(60.003s)
-    lie = truth + minute % 2 * 100ms
-    _ = driver.poll([Span.around(lie, 1ms), Span.around(truth, 500ms), Span.around(truth, 500ms)])
+    lie = minute % 2 * 100ms
+    _ = trial.run_round(truth => beside_two_coarse(Span.around(truth + lie, 1ms), truth))
   }
 
-  expect (driver.trim_ppb() + 50_000).abs() <= 10_000
+  expect trial.rate_error_ppb() <= 10_000
 }
 
 test "a jammed motor doesn't hold up the time, and the hands catch up afterward" {
@@ -461,92 +456,79 @@ test "repeating a lie at once teaches nothing more" {
 
 test "one liar in three can't spoil the next coast" {
   way = each(-1, 1)
-  gain = way * 600us  // The oscillator is 10 ppm off, which is 864 ms a day.
-  var driver = Driver<3>.new(noon), truth = noon
+  var trial = Trial<3>.new(ppm: way * 10)  // That's 864 ms a day.
 
   // For a day the liar is a second off, which the coarse reference can't rule out. That hides the
   // drift, and the liar then gives it up 20 ms at a time.
   for minutes_left in reverse 0..24 * 60 + 50 {
-    truth += 1m
-    driver.tick(1m + gain)
     lie = way * min(minutes_left * 20ms, 1s)
-    _ = driver.poll([says(truth), Span.around(truth, 1s), says(truth + lie)])
+    _ = trial.run_round(truth => [says(truth), Span.around(truth, 1s), says(truth + lie)])
   }
 
   // It coasts no worse than if it had learned nothing.
-  error = (driver.now() - truth).abs()
-  driver.tick(24 * 60 * (1m + gain))
-  expect (driver.now() - (truth + 24h)).abs() <= error + 864ms
+  error = trial.time_error()
+  trial.wait(24h)
+  expect trial.time_error() <= error + 864ms
 }
 
 test "one liar in five can't teach a wrong rate while two references are silent" {
   way = each(-1, 1)
-  var driver = Driver<5>.new(noon)
+  var trial = Trial<5>.new(ppm: 0)
   for round in 1..=50 {
-    truth = noon + round * 1m
-    driver.tick(1m)  // The oscillator is perfect.
-    coarse: Span? = Span.around(truth, 1s)
-    lie = Span.around(truth + way * round * 20ms, 0s)
-    expect driver.poll([none, none, coarse, coarse, lie]).span == lie
-    expect driver.trim_ppb().abs() <= 10_000
+    lie = way * round * 20ms
+    agreement = trial.run_round(truth => {
+      coarse = Span.around(truth, 1s)
+      [none, none, coarse, coarse, Span.around(truth + lie, 0s)]
+    })
+
+    expect agreement.span == Span.around(trial.truth + lie, 0s)
+    expect trial.rate_error_ppb() <= 10_000
   }
 }
 
 test "three good references in five teach the rate just as five do" {
-  var driver = Driver<5>.new(noon), full = Driver<5>.new(noon)
+  var three = Trial<5>.new(ppm: 50), five = Trial<5>.new(ppm: 50)
   others = each([none, none], [none, says(noon - 1h)], [says(noon - 1h), says(noon - 1h)])
-  for round in 1..=1440 {
-    report = says(noon + round * 1m)
-    driver.tick(1m + 3ms)
-    _ = driver.poll([report, report, report, others[0], others[1]])
-
-    with Motor = Dial.new(full.now(), 1m) { full.tick(1m + 3ms) }
-    _ = full.poll([report; 5])
-    expect driver.trim_ppb() == full.trim_ppb()
+  for _ in 0..1440 {
+    _ = three.run_round(truth => [says(truth), says(truth), says(truth), others[0], others[1]])
+    _ = five.run_round(truth => [says(truth); 5])
+    expect three.driver.trim_ppb() == five.driver.trim_ppb()
   }
 
-  expect (driver.trim_ppb() + 50_000).abs() <= 100
+  expect three.rate_error_ppb() <= 100
 }
 
 test "three references that differ, or are coarse, still teach the rate" {
   (offset, error, days) = each((8ms, 10ms, 1), (0s, 1s, 14))
-  var driver = Driver<5>.new(noon)
-  for round in 1..=days * 1440 {
-    truth = noon + round * 1m
-    driver.tick(1m + 3ms)
-    _ = driver.poll([
-      says(truth - offset),
-      says(truth + offset),
-      Span.around(truth, error),
-      none,
-      none,
-    ])
-  }
+  var trial = Trial<5>.new(ppm: 50)
+  trial.run_rounds(days * 1440, truth => {
+    [says(truth - offset), says(truth + offset), Span.around(truth, error), none, none]
+  })
 
-  expect (driver.trim_ppb() + 50_000).abs() <= 100
+  expect trial.rate_error_ppb() <= 100
 }
 
 // For some minutes, a minority creeps away from the true time, and some of the rest are silent.
 data Spell { minutes: u8, liars: u8, creep: i8, silent: u8, honest_error: u16 }
 
+// The liars come first, then the silent references, and then the honest ones.
+fn Spell.reports<n>(self, truth: Moment, lie: Duration) -> [Span?; n] {
+  liars = Int(@liars) % n.ceil_div(2)
+  silent = Int(@silent) % (n - liars + 1)
+
+  var reports: [Span?; n] = [none; n]
+  for i in 0..liars { reports[i] = Span.around(truth + lie, 0s) }
+  for i in liars + silent..n { reports[i] = Span.around(truth, Int(@honest_error) * 1ms) }
+  reports
+}
+
 fn expect_no_wrong_rate<n>(spells: [Spell], settings: Settings) {
-  var driver = Driver<n>.new(noon, settings), truth = noon, lie = 0s
+  var trial = Trial<n>.new(ppm: 0, settings: settings), lie = 0s
   for spell in spells {
-    liars = Int(spell.liars) % n.ceil_div(2)
-    silent = Int(spell.silent) % (n - liars + 1)
     for _ in 0..spell.minutes {
-      truth += 1m
       lie += Int(spell.creep) * 250us
-      driver.tick(1m)  // The oscillator is perfect.
-
-      var reports: [Span?; n] = [none; n]
-      for i in 0..liars { reports[i] = Span.around(truth + lie, 0s) }
-      for i in liars + silent..n {
-        reports[i] = Span.around(truth, Int(spell.honest_error) * 1ms)
-      }
-
-      _ = driver.poll(reports)
-      expect driver.trim_ppb().abs() <= 10_000
+      _ = trial.run_round(truth => spell.reports<n>(truth, lie))
+      expect trial.rate_error_ppb() <= 10_000
     }
   }
 }
@@ -562,15 +544,13 @@ test "no minority teaches a wrong rate, however many are silent" (spells: [Spell
 }
 
 test "a clock that was set wrong isn't taken for a drifting one, as its reference warms up" {
-  var driver = Driver<1>.new(noon), truth = noon + each(-1s, 1s)
+  var trial = Trial<1>.new(ppm: 0, starts_fast_by: each(-1s, 1s))
   for minutes_left in reverse 0..50 {
-    truth += 1m
-    driver.tick(1m)  // The oscillator is perfect.
-    _ = driver.poll([Span.around(truth, minutes_left * 20ms)])
+    _ = trial.run_round(truth => [Span.around(truth, minutes_left * 20ms)])
   }
 
   // One poll may teach 5 ppm, but nothing here bears that out.
-  expect driver.trim_ppb().abs() <= 5000
+  expect trial.rate_error_ppb() <= 5000
 }
 
 test "a refused tick sends nothing" {

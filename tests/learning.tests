@@ -4,50 +4,23 @@ import random
 import ../motor { Motor }
 import ../townclock { Driver, Span }
 import ./helpers { CountingMotor, noon }
+import ./trial { Trial }
 
 const day = 24h
 
 with Motor = CountingMotor {}
 
-// A driver with the default settings, whose oscillator is `ppm` fast.
-data Trial { driver: Driver<3>, ppm: Int, truth: Moment = noon }
-
-fn Trial.new(ppm: Int, starts_fast_by: Duration = 0s) -> Trial {
-  Trial { driver: Driver<3>.new(noon + starts_fast_by), ppm }
-}
-
-// Returns what the oscillator has counted since noon.
-fn Trial.counted(self) -> Duration {
-  micros = (@truth - noon).micros()
-  (micros + Int(i128(micros) * @ppm / 1_000_000)) * 1us
-}
-
-// Lets true time go by, and ticks.
-fn Trial.wait(edit self, elapsed: Duration) {
-  before = @counted()
-  @truth += elapsed
-  @driver.tick(@counted() - before)
-}
-
-fn Trial.poll(edit self, report: Span?) { _ = @driver.poll([report; 3]) }
-
-fn Trial.time_error(self) -> Duration { (@driver.now() - @truth).abs() }
-
-fn Trial.rate_error_ppb(self) -> Int { (@driver.trim_ppb() + @ppm * 1000).abs() }
-
 // The references answer in the first `length` rounds of each `period`, to within `error`.
 data Visits { length: Int, period: Int, error: Duration }
 
-// Runs a round, which takes a minute. They're counted from 1.
-fn Trial.run_round(edit self, round: Int, visits: Visits) {
-  @wait(1m)
-  is_visit = (round - 1) % visits.period < visits.length
-  @poll(if is_visit { Span.around(@truth, visits.error) } else { none })
+// Returns what a reference reports in a round. They're counted from 1.
+fn Visits.report(self, round: Int, truth: Moment) -> Span? {
+  if (round - 1) % @period < @length { Span.around(truth, @error) } else { none }
 }
 
-fn expect_settled_from(settled_day: Int, take trial: Trial, visits: Visits) {
+fn expect_settled_from(settled_day: Int, take trial: Trial<3>, visits: Visits) {
   for round in 1..=365 * 1440 {
-    trial.run_round(round, visits)
+    _ = trial.run_round(truth => [visits.report(round, truth); 3])
     is_settled = round >= settled_day * 1440
     if is_settled { expect trial.time_error() <= 2s }
     if is_settled or trial.ppm == 0 { expect trial.rate_error_ppb() <= 10_000 }
@@ -58,20 +31,25 @@ test "half an hour of coarse reports a day is enough to learn the rate and catch
   set_time_limit(120s)
   way = each(1, -1)
   visits = Visits { length: 30, period: 1440, error: 500ms }
-  expect_settled_from(60, Trial(way * 150, way * 2m), visits)
+  expect_settled_from(60, Trial<3>.new(way * 150, way * 2m), visits)
 }
 
 test "one majority a day is enough to learn the rate and catch up" {
   set_time_limit(120s)
   (ppm, fast_by, days) = each((150, 2m, 60), (199, 0s, 60), (114, 10m, 120), (0, 10m, 120))
-  expect_settled_from(days, Trial(ppm, fast_by), Visits { length: 1, period: 1440, error: 10ms })
+  expect_settled_from(days, Trial<3>.new(ppm, fast_by), Visits {
+    length: 1,
+    period: 1440,
+    error: 10ms,
+  })
 }
 
 test "four hours of coarse reports a week are enough to learn the rate and catch up" {
   set_time_limit(120s)
-  var trial = Trial(50, 10m)
+  var trial = Trial<3>.new(50, 10m)
+  visits = Visits { length: 240, period: 7 * 1440, error: 1s }
   for round in 1..=365 * 1440 {
-    trial.run_round(round, Visits { length: 240, period: 7 * 1440, error: 1s })
+    _ = trial.run_round(truth => [visits.report(round, truth); 3])
   }
 
   expect trial.time_error() <= 10s
@@ -96,7 +74,7 @@ type Stay = Int where 1 <= it <= 8
 data Habit { days_away: Absence, polls: Stay, pattern: Pattern }
 
 // Runs a visit and the coast after it. One silent poll cuts the lag as well as many would.
-fn Trial.run_visit(edit self, visit: Int, habit: Habit, width: Duration) {
+fn Trial.run_visit<n>(edit self, visit: Int, habit: Habit, width: Duration) {
   for poll in 0..habit.polls {
     @poll(honest_report(@truth, width, habit.pattern, visit * habit.polls + poll))
     @wait(1m)
@@ -106,7 +84,7 @@ fn Trial.run_visit(edit self, visit: Int, habit: Habit, width: Duration) {
   @wait(habit.days_away * day)
 }
 
-fn expect_to_catch_up(take trial: Trial, habit: Habit, width: Duration) {
+fn expect_to_catch_up(take trial: Trial<3>, habit: Habit, width: Duration) {
   for visit in 0..60 { trial.run_visit(visit, habit, width) }
 
   // Each coast may close 10 s, and what's left of the drift mustn't undo more than a tenth of that.
@@ -124,18 +102,18 @@ test "however brief and rare the visits, any steady drift is learned and any sta
   habit: Habit,
 ) {
   set_time_limit(120s)
-  expect_to_catch_up(Trial(ppm, Int(minutes_fast) * 1m), habit, each(20ms, 100ms, 2s))
+  expect_to_catch_up(Trial<3>.new(ppm, Int(minutes_fast) * 1m), habit, each(20ms, 100ms, 2s))
 }
 
 // Runs a round that's `late` for an hour, in which the references give the second that it truly is.
-fn Trial.run_hour(edit self, hour: Int, late: Duration) {
+fn Trial.run_hour<n>(edit self, hour: Int, late: Duration) {
   @wait(noon + hour * 1h + late - @truth)
   second = @truth.round_down(1s)
   @poll(Span { earliest: second, latest: second + 1s })
 }
 
 test "whole seconds teach the rate, though polls are early and late by turns" {
-  var trial = Trial(50)
+  var trial = Trial<3>.new(50)
   for hour in 1..=365 * 24 {
     trial.run_hour(hour, if hour % 2 == 1 { -1ms } else { 1ms })
     if hour < 14 * 24 { continue }
@@ -149,16 +127,15 @@ test "whole seconds teach the rate, though polls are early and late by turns" {
 }
 
 test "whole seconds teach the rate, though polls are early and late at random" {
-  var trial = Trial(50), rng = random.new(each(0..100))
+  var trial = Trial<3>.new(50), rng = random.new(each(0..100))
   for hour in 1..=14 * 24 { trial.run_hour(hour, rng.between(-5000, 5000) * 1us) }
   expect trial.rate_error_ppb() <= 10_000
 }
 
 test "fine reports teach the rate in a day, though the true time is at each end by turns" {
-  var trial = Trial(50)
+  var trial = Trial<3>.new(50)
   for round in 1..=14 * 1440 {
-    trial.wait(1m)
-    trial.poll(honest_report(trial.truth, 20ms, [4, 0], round))
+    _ = trial.run_round(truth => [honest_report(truth, 20ms, [4, 0], round); 3])
     if round >= 1440 { expect trial.rate_error_ppb() <= 10_000 }
   }
 }
@@ -172,7 +149,7 @@ test "reports a second wide teach any steady drift in two weeks, wherever the tr
   pattern: Pattern,
 ) {
   set_time_limit(120s)
-  var trial = Trial(ppm, Int(minutes_fast) * 1m)
+  var trial = Trial<3>.new(ppm, Int(minutes_fast) * 1m)
   for turn in 0..21 * 1440 / minutes_apart {
     trial.wait(minutes_apart * 1m)
     trial.poll(honest_report(trial.truth, 1s, pattern, turn))
