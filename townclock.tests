@@ -32,107 +32,6 @@ test "a fast clock has a negative lag, which shrinks as the clock runs slow" {
   expect driver.now() == noon + 1h + 498s and driver.lag() == 0s
 }
 
-test "with no majority and a small error, the clock carries on as if it hadn't polled" {
-  var driver = Driver<3>.new(noon)
-  driver.tick(1m)
-  _ = driver.poll([says(noon + 60.02s), says(noon + 60.02s), none])
-  expect driver.trim_ppb() > 0 and driver.lag() > 0s
-
-  before = copy driver
-  expect driver.poll([says(noon + 1h), says(noon - 1h), none]).span is none
-  expect driver.poll([none, none, none]).span is none
-  expect driver == before
-}
-
-const silence: [Span?; 5] = [none; 5]
-
-fn majority_says(time: Moment) -> [Span?; 5] { [says(time), says(time), says(time), none, none] }
-
-test "one false majority and a day's silence leave the clock ten seconds off" {
-  way = each(-1, 1)
-  var driver = Driver<5>.new(noon)
-  _ = driver.poll(majority_says(noon + way * 1h))
-  expect driver.lag() == way * 1h
-
-  driver.tick(1m)
-  expect driver.now() == noon + 1m + way * 60ms
-  _ = driver.poll(silence)
-  expect driver.now() == noon + 1m + way * 60ms and driver.lag() == way * 10s
-
-  driver.tick(24h)
-  expect driver.now() == noon + 24h + 1m + way * 10.06s
-  expect driver.lag() == 0s and driver.trim_ppb() == 0
-  expect Motor.shows == driver.now().round_down(1m) - 24h  // Whole turns don't count.
-}
-
-test "with a coast limit of 0, a poll with no majority drops the whole correction" {
-  var driver = Driver<5>.new(noon, Settings { coast_limit: 0s })
-  _ = driver.poll(majority_says(noon + 1h))
-  driver.tick(1m)
-  _ = driver.poll(silence)
-  expect driver.lag() == 0s
-
-  driver.tick(24h)
-  expect driver.now() == noon + 24h + 1m + 60ms
-}
-
-test "coasting finishes a correction that's within its limit" {
-  (error, kept) = each((4s, 4s), (10s, 10s), (10s + 1us, 10s))
-  way = each(-1, 1)
-  var driver = Driver<5>.new(noon)
-  _ = driver.poll(majority_says(noon + way * error))
-  _ = driver.poll(silence)
-  expect driver.lag() == way * kept
-
-  driver.tick(kept * 1800)  // That's two hours for 4 s.
-  expect driver.now() == noon + kept * 1800 + way * kept
-}
-
-test "disagreement cuts a correction as silence does, and the next majority steers in full" {
-  var driver = Driver<5>.new(noon)
-  _ = driver.poll(majority_says(noon + 1m))
-  scattered = [says(noon + 1m), says(noon + 2m), says(noon + 3m), says(noon + 4m), says(noon + 5m)]
-  expect driver.poll(scattered).span is none
-  expect driver.lag() == 10s
-
-  _ = driver.poll(majority_says(noon + 1m))
-  expect driver.lag() == 1m and driver.trim_ppb() == 0
-}
-
-test "with ticks alone, a correction runs to its end" {
-  var driver = Driver<5>.new(noon)
-  _ = driver.poll(majority_says(noon + 1m))
-  driver.tick(24h)
-  expect driver.now() == noon + 24h + 1m
-}
-
-test "a clock whose references only come in at night still finds the time and the rate" {
-  var trial = Trial<5>.new(ppm: each(-150, 150), starts_fast_by: each(-2m, 2m))
-  for minute in 0..10 * 1440 {
-    _ = trial.run_round(truth => if minute % 1440 < 8 * 60 {
-      majority_says(truth)
-    } else {
-      silence
-    })
-  }
-
-  expect trial.time_error() <= 20ms and trial.rate_error_ppb() <= 100
-}
-
-test "a lie at either end of time is cut, unless the coast limit is as long" {
-  way = each(-1, 1)
-  lie = Moment.epoch() + way * forever
-  (limit, kept) = each((10s, way * 10s), (forever, lie - noon))
-  var driver = Driver<1>.new(noon, Settings { coast_limit: limit })
-  _ = driver.poll([Span.around(lie, 0s)])
-  _ = driver.poll([none])
-  expect driver.lag() == kept
-}
-
-test "a negative coast limit is refused" {
-  expect CoastLimit.of(-1us) is none and CoastLimit.of(0s) == 0s
-}
-
 test "a step has to divide an hour" {
   for step in [7s, 0s, -1m, 40m, 2h, 1h + 1us] { expect Step.of(step) is none }
   for step in [1us, 1.5s, 1m, 20m, 1h] { expect Step.of(step) == step }
@@ -439,120 +338,6 @@ test "the settings choose the limits and the step" with Motor = Dial.new(noon, 1
   expect driver.now() == noon + 170s and Motor.steps_taken == 170
 }
 
-test "by default, one poll teaches at most a fortieth of 200 ppm" {
-  way = each(-1, 1)
-  var driver = Driver<1>.new(noon)
-  driver.tick(7h)
-  _ = driver.poll([says(noon + 7h + way * 2s)])
-  expect driver.trim_ppb() == way * 5000
-}
-
-test "repeating a lie at once teaches nothing more" {
-  var driver = Driver<1>.new(noon)
-  driver.tick(7h)
-  for count in 1..=50 { _ = driver.poll([says(noon + 7h + count * 2s)]) }
-  expect driver.trim_ppb() == 5000 and driver.lag() == 100s
-}
-
-test "one liar in three can't spoil the next coast" {
-  way = each(-1, 1)
-  var trial = Trial<3>.new(ppm: way * 10)  // That's 864 ms a day.
-
-  // For a day the liar is a second off, which the coarse reference can't rule out. That hides the
-  // drift, and the liar then gives it up 20 ms at a time.
-  for minutes_left in reverse 0..24 * 60 + 50 {
-    lie = way * min(minutes_left * 20ms, 1s)
-    _ = trial.run_round(truth => [says(truth), Span.around(truth, 1s), says(truth + lie)])
-  }
-
-  // It coasts no worse than if it had learned nothing.
-  error = trial.time_error()
-  trial.wait(24h)
-  expect trial.time_error() <= error + 864ms
-}
-
-test "one liar in five can't teach a wrong rate while two references are silent" {
-  way = each(-1, 1)
-  var trial = Trial<5>.new(ppm: 0)
-  for round in 1..=50 {
-    lie = way * round * 20ms
-    agreement = trial.run_round(truth => {
-      coarse = Span.around(truth, 1s)
-      [none, none, coarse, coarse, Span.around(truth + lie, 0s)]
-    })
-
-    expect agreement.span == Span.around(trial.truth + lie, 0s)
-    expect trial.rate_error_ppb() <= 10_000
-  }
-}
-
-test "three good references in five teach the rate just as five do" {
-  var three = Trial<5>.new(ppm: 50), five = Trial<5>.new(ppm: 50)
-  others = each([none, none], [none, says(noon - 1h)], [says(noon - 1h), says(noon - 1h)])
-  for _ in 0..1440 {
-    _ = three.run_round(truth => [says(truth), says(truth), says(truth), others[0], others[1]])
-    _ = five.run_round(truth => [says(truth); 5])
-    expect three.driver.trim_ppb() == five.driver.trim_ppb()
-  }
-
-  expect three.rate_error_ppb() <= 100
-}
-
-test "three references that differ, or are coarse, still teach the rate" {
-  (offset, error, days) = each((8ms, 10ms, 1), (0s, 1s, 14))
-  var trial = Trial<5>.new(ppm: 50)
-  trial.run_rounds(days * 1440, truth => {
-    [says(truth - offset), says(truth + offset), Span.around(truth, error), none, none]
-  })
-
-  expect trial.rate_error_ppb() <= 100
-}
-
-// For some minutes, a minority creeps away from the true time, and some of the rest are silent.
-data Spell { minutes: u8, liars: u8, creep: i8, silent: u8, honest_error: u16 }
-
-// The liars come first, then the silent references, and then the honest ones.
-fn Spell.reports<n>(self, truth: Moment, lie: Duration) -> [Span?; n] {
-  liars = Int(@liars) % n.ceil_div(2)
-  silent = Int(@silent) % (n - liars + 1)
-
-  var reports: [Span?; n] = [none; n]
-  for i in 0..liars { reports[i] = Span.around(truth + lie, 0s) }
-  for i in liars + silent..n { reports[i] = Span.around(truth, Int(@honest_error) * 1ms) }
-  reports
-}
-
-fn expect_no_wrong_rate<n>(spells: [Spell], settings: Settings) {
-  var trial = Trial<n>.new(ppm: 0, settings: settings), lie = 0s
-  for spell in spells {
-    for _ in 0..spell.minutes {
-      lie += Int(spell.creep) * 250us
-      _ = trial.run_round(truth => spell.reports<n>(truth, lie))
-      expect trial.rate_error_ppb() <= 10_000
-    }
-  }
-}
-
-// The law in proved.stet is only for five references.
-test "no minority teaches a wrong rate, however many are silent" (spells: [Spell; 4]) {
-  for settings in [Settings {}, preferring] {  // The first reference is one of the liars.
-    expect_no_wrong_rate<3>(spells, settings)
-    expect_no_wrong_rate<4>(spells, settings)
-    expect_no_wrong_rate<6>(spells, settings)
-    expect_no_wrong_rate<7>(spells, settings)
-  }
-}
-
-test "a clock that was set wrong isn't taken for a drifting one, as its reference warms up" {
-  var trial = Trial<1>.new(ppm: 0, starts_fast_by: each(-1s, 1s))
-  for minutes_left in reverse 0..50 {
-    _ = trial.run_round(truth => [Span.around(truth, minutes_left * 20ms)])
-  }
-
-  // One poll may teach 5 ppm, but nothing here bears that out.
-  expect trial.rate_error_ppb() <= 5000
-}
-
 test "a refused tick sends nothing" {
   var driver = Driver<1>.new(noon)
   expect driver.tick(-1s) fails :negative
@@ -565,11 +350,6 @@ fn plain_copy<T: Plain>(value: T) -> T { value }
 test "a driver has nowhere to grow" {
   driver = Driver<5>.new(noon)
   expect plain_copy(driver) == driver
-}
-
-test "a clock with no references coasts" {
-  var driver = Driver<0>.new(noon, each(Settings {}, preferring))
-  expect driver.poll([]).span is none
 }
 
 const london = Zone {

@@ -19,6 +19,12 @@ pub fn utc(text: Str) -> Moment {
 // Returns the report of a reference that claims to be good to 10 ms.
 pub fn says(moment: Moment) -> Span? { Span.around(moment, 10ms) }
 
+pub fn majority_says(time: Moment) -> [Span?; 5] {
+  [says(time), says(time), says(time), none, none]
+}
+
+pub const silence: [Span?; 5] = [none; 5]
+
 // This confirms and counts every pulse, where a Dial would ignore a repeated one.
 pub data CountingMotor { pulses: Int = 0 }
 

@@ -1,9 +1,10 @@
-// Checks that a clock learns a steady drift and catches up, when none of its references lies.
+// Checks that a clock learns a steady drift and catches up, when most of its references are honest.
+// What it mustn't learn is in wrong_rate.tests.
 
 import random
 import ../motor { Motor }
 import ../townclock { Driver, Span }
-import ./helpers { CountingMotor, noon }
+import ./helpers { CountingMotor, majority_says, noon, says, silence }
 import ./trial { Trial }
 
 const day = 24h
@@ -54,6 +55,19 @@ test "four hours of coarse reports a week are enough to learn the rate and catch
 
   expect trial.time_error() <= 10s
   expect trial.rate_error_ppb() <= 10_000
+}
+
+test "a clock whose references only come in at night still finds the time and the rate" {
+  var trial = Trial<5>.new(ppm: each(-150, 150), starts_fast_by: each(-2m, 2m))
+  for minute in 0..10 * 1440 {
+    _ = trial.run_round(truth => if minute % 1440 < 8 * 60 {
+      majority_says(truth)
+    } else {
+      silence
+    })
+  }
+
+  expect trial.time_error() <= 20ms and trial.rate_error_ppb() <= 100
 }
 
 type SteadyPpm = Int where -199 <= it <= 199
@@ -157,29 +171,24 @@ test "reports a second wide teach any steady drift in two weeks, wherever the tr
   }
 }
 
-// Returns the furthest that the rate gets from 0 in 1,440 rounds, if a perfect oscillator is read
-// in whole units.
-fn worst_trim_ppb(unit: Duration, interval: Duration, error: Duration) -> Int {
-  var driver = Driver<3>.new(noon), counted = 0s, worst = 0
-  for round in 1..=1440 {
-    reading = round * interval / unit * unit
-    driver.tick(reading - counted)
-    counted = reading
-
-    report: Span? = Span.around(noon + round * interval, error)
-    _ = driver.poll([report; 3])
-    worst = max(worst, driver.trim_ppb().abs())
+test "three good references in five teach the rate just as five do" {
+  var three = Trial<5>.new(ppm: 50), five = Trial<5>.new(ppm: 50)
+  others = each([none, none], [none, says(noon - 1h)], [says(noon - 1h), says(noon - 1h)])
+  for _ in 0..1440 {
+    _ = three.run_round(truth => [says(truth), says(truth), says(truth), others[0], others[1]])
+    _ = five.run_round(truth => [says(truth); 5])
+    expect three.driver.trim_ppb() == five.driver.trim_ppb()
   }
 
-  worst
+  expect three.rate_error_ppb() <= 100
 }
 
-test "a counter of whole seconds teaches a wrong rate, unless the reports are widened for it" {
-  expect worst_trim_ppb(1s, 60.01s, 10ms) > 100_000
-  expect worst_trim_ppb(1s, 60.01s, 1.01s) <= 10_000
-}
+test "three references that differ, or are coarse, still teach the rate" {
+  (offset, error, days) = each((8ms, 10ms, 1), (0s, 1s, 14))
+  var trial = Trial<5>.new(ppm: 50)
+  trial.run_rounds(days * 1440, truth => {
+    [says(truth - offset), says(truth + offset), Span.around(truth, error), none, none]
+  })
 
-test "no counter teaches a wrong rate if the reports are widened by its unit" (extra_ms: i16) {
-  unit = each(1ms, 55ms, 1s, 1m)
-  expect worst_trim_ppb(unit, 1m + Int(extra_ms) * 1ms, unit + each(0s, 10ms)) <= 10_000
+  expect trial.rate_error_ppb() <= 100
 }
