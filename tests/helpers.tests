@@ -1,8 +1,8 @@
-// The times, reports and motor that several files of tests use.
+// The times, zones, reports and motor that several files of tests use.
 
 import time
 import ../motor { Motor, Outcome, Polarity }
-import ../townclock { Settings, Span }
+import ../townclock { Change, Settings, Span, SummerTime, Zone }
 
 pub const noon = Moment.from_seconds(1_800_014_400)  // 2027-01-15T12:00Z
 
@@ -10,6 +10,21 @@ pub const noon = Moment.from_seconds(1_800_014_400)  // 2027-01-15T12:00Z
 pub const forever = Duration.from_seconds(Int.max_value())
 
 pub const preferring = Settings { prefers_first: true }
+
+pub const london = Zone {
+  summer_time: SummerTime {
+    begins: Change { month: 3, week: :last, weekday: :sunday, at: 1h },
+    ends: Change { month: 10, week: :last, weekday: :sunday, at: 1h },
+  },
+}
+
+pub const sydney = Zone {
+  standard_offset: 10h,
+  summer_time: SummerTime {
+    begins: Change { month: 10, week: :first, weekday: :sunday, at: 2h },
+    ends: Change { month: 4, week: :first, weekday: :sunday, at: 2h },
+  },
+}
 
 // Reads a time such as "2027-03-28T01:00".
 pub fn utc(text: Str) -> Moment {
