@@ -4,6 +4,7 @@ import ../dial { Dial }
 import ../motor { Motor }
 import ../townclock { CoastLimit, Driver, Settings, Span }
 import ./helpers { forever, majority_says, noon, preferring, says, silence }
+import ./trial { Trial }
 
 with Motor = Dial.new(noon, 1m)
 
@@ -45,6 +46,18 @@ test "with a coast limit of 0, a poll with no majority drops the whole correctio
 
   driver.tick(24h)
   expect driver.now() == noon + 24h + 1m + 60ms
+}
+
+test "with a coast limit of 0, the clock only closes its error during visits" {
+  var trial =
+    Trial<3>.new(starts_fast_by: 1m, settings: Settings { coast_limit: 0s, drift_limit: 0 })
+  for days in 1..=10 {
+    trial.run_rounds(30, truth => [says(truth); 3])
+    trial.run_rounds(1410, _ => [none; 3])
+    expect trial.driver.now() - trial.truth == 1m - days * 1.8s
+  }
+
+  expect trial.driver.now() == trial.truth + 42s and trial.driver.lag() == 0s
 }
 
 test "coasting finishes a correction that's within its limit" {

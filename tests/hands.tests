@@ -89,6 +89,16 @@ test "a reading that was stored just before an unconfirmed step still puts the h
   expect dial.past_twelve() == 0s and driver.hands_show() == 0s
 }
 
+test "a reading that's two or three steps behind leaves the hands two steps fast" {
+  (told, owed) = each((9h + 13m, 167), (9h + 12m, 168))
+  var driver = Driver<3>.new(noon), dial = Dial.new(noon + 9h + 15m, 1m)
+  driver.tell_hands(told)
+  expect driver.pulses_owed() == owed
+
+  with Motor = edit dial { driver.tick(0s) }
+  expect driver.hands_show() == 0s and driver.pulses_owed() == 0 and dial.past_twelve() == 2m
+}
+
 test "telling the driver forgets an unconfirmed pulse" {
   var driver = Driver<1>.new(noon)
   Motor.pulse.answer_next(:unconfirmed)

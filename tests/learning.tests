@@ -171,6 +171,12 @@ test "reports a second wide teach any steady drift in two weeks, wherever the tr
   }
 }
 
+test "an oscillator that's 200 ppm slow holds the rate at its limit, and still keeps time" {
+  var trial = Trial<3>.new(ppm: -200)
+  trial.run_rounds(each(1, 7) * 1440, truth => [says(truth); 3])
+  expect trial.driver.trim_ppb() == 200_000 and trial.time_error() <= 11ms
+}
+
 test "three good references in five teach the rate just as five do" {
   var three = Trial<5>.new(ppm: 50), five = Trial<5>.new(ppm: 50)
   others = each([none, none], [none, says(noon - 1h)], [says(noon - 1h), says(noon - 1h)])

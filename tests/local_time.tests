@@ -1,7 +1,7 @@
 // Checks that the hands show local time, through each change of summer time.
 
 import ../dial { Dial }
-import ../motor { Motor }
+import ../motor { Motor, Outcome, Polarity }
 import ../src/simulated/scripted_motor { Fate, ScriptedMotor }
 import ../townclock { Driver, Settings, Zone }
 import ./helpers { CountingMotor, forever, london, noon, sydney, utc }
@@ -17,6 +17,33 @@ test "the hands go forward an hour at the moment that summer time begins" {
   expect Motor.pulse.calls.size == 61 and Motor.pulse.calls[0].args.polarity is :positive
   expect driver.hands_show() == 2h and dial.past_twelve() == 2h
   expect driver.offset() == 1h and driver.now() == start + 1m
+}
+
+// Hands whose motor needs a rest, so it only takes the first pulse of each tick.
+data SlowMotor { shows: Duration, last_polarity: Polarity, is_rested: Bool = true }
+
+SlowMotor is Motor {
+  fn pulse(edit self, polarity: Polarity) -> Outcome {
+    if not @is_rested { return :unconfirmed }
+    if polarity != @last_polarity { @shows += 1m }
+    @last_polarity = polarity
+    @is_rested = false
+    :confirmed
+  }
+}
+
+test "a motor that needs a rest goes forward to summer time by a step each tick" {
+  start = utc("2027-03-28T00:59")
+  var driver = Driver<3>.new(start, Settings { zone: london })
+  var motor = SlowMotor { shows: 59m, last_polarity: :negative }
+  for (until, shows, owed) in [(1m, 1h, 60), (2m, 2h, 1), (2m + 1s, 2h + 1m, 0)] {
+    while driver.now() < start + until {
+      with Motor = edit motor { driver.tick(1s) }
+      motor.is_rested = true
+    }
+
+    expect motor.shows == shows and driver.pulses_owed() == owed
+  }
 }
 
 test "the hands wait for an hour when summer time ends" {

@@ -90,6 +90,22 @@ test "a preferred liar can't take the estimate out of the span, or keep it out" 
   expect driver.now() + driver.lag() == noon + way * lands
 }
 
+test "a preferred liar is only held back by the coarsest honest reference" {
+  (prefers_first, lag) = each((true, 1h), (false, 0s))
+  var driver = Driver<3>.new(noon, Settings { prefers_first })
+  agreement = driver.poll([between(1h - 1ms, 1h + 1ms), between(-1ms, 1ms), between(-1h, 1h)])
+  expect agreement.span == between(-1ms, 1h) and agreement.verdicts == [Verdict.accepted; 3]
+  expect driver.lag() == lag
+}
+
+test "while one reference is silent, two liars can get an honest one rejected, preferred or not" {
+  var driver = Driver<5>.new(noon, each(Settings {}, preferring))
+  lie = between(1s, 1s)
+  agreement = driver.poll([between(-1ms, 1ms), between(-1s, 1s), lie, lie, none])
+  expect agreement.span == lie and driver.lag() == 1s
+  expect agreement.verdicts == [Verdict.rejected, :accepted, :accepted, :accepted, :silent]
+}
+
 test "a fine reference beside two coarse ones keeps the clock within 5 ms, if it's preferred" {
   prefers_first = each(true, false)
   var trial = Trial<3>.new(ppm: 50, settings: Settings { prefers_first })
