@@ -10,20 +10,21 @@ pub module
 must only panic explicitly
 
 import ./motor { Motor, Step }
-import ./src/baseline { ages_by }
-import ./src/drift { Drift }
+import ./src/learning/baseline { ages_by }
+import ./src/learning/drift { Drift }
 import ./src/hands { Hands, on_dial }
 import ./src/marzullo { encloses_majority, has_majority, is_fair, is_plausible, supports }
 import ./src/steering {
   SteeredClock, chases_estimate, checks_forecast, closes_by, cuts_lag, follows_span, is_part_of,
   is_within_limit, measures_soundly, runs_at_learned_rate, runs_forecast,
 }
+import ./src/units
 import ./src/zone
 
 pub type Span = marzullo.Span
 pub type Verdict = marzullo.Verdict
 pub type Agreement<n> = marzullo.Agreement<n>
-pub type Ppm = drift.Ppm
+pub type Ppm = units.Ppm
 pub type CoastLimit = steering.CoastLimit
 pub type TickError = steering.TickError
 pub type Zone = zone.Zone

@@ -2,16 +2,11 @@
 // true time, which a poll may move at once, and the reported time, which chases the estimate at a
 // limited rate.
 
-import ./baseline { Baseline, ages_by }
-import ./drift { Drift, Finding, Ppm, heads_for, learns_cautiously }
+import ./learning/baseline { Baseline, ages_by }
+import ./learning/drift { Drift, heads_for, learns_cautiously }
+import ./learning/forecast { Forecast }
 import ./marzullo { Span }
-
-// Times are kept in femtoseconds since 1970. A microsecond at a rate in parts per billion is a
-// whole number of those, so nothing is lost to rounding, however short the ticks are.
-const femtos_per_micro = 1_000_000_000
-const last_femto: i128 = i128(1 << 59) * femtos_per_micro  // This is the last Moment.
-
-type Femtos = i128 where -last_femto <= it <= last_femto
+import ./units { Femtos, Ppm, femtos_per_micro, last_femto, to_femtos, to_moment }
 
 // The most of an error that a coasting clock goes on to close.
 pub type CoastLimit = Duration where it >= 0s
@@ -34,30 +29,7 @@ pub type SteeredClock {
   pub readonly baseline: Baseline,
   reported: Femtos,
   estimate: Femtos,
-  forecast: Forecast = Forecast { earliest: -last_femto, latest: last_femto },
-}
-
-// Where the true time would be by now, going by the plausible spans so far, if the confirmed rate
-// were right. While liars are a minority, such a span can only miss it if that rate is wrong.
-type Forecast { earliest: Femtos, latest: Femtos }
-
-fn Forecast.advance(edit self, femtos: i128) {
-  require 0 <= femtos <= 4 * last_femto
-
-  @earliest = min(@earliest + femtos, last_femto)
-  @latest = min(@latest + femtos, last_femto)
-}
-
-// Narrows the forecast to its overlap with a span, or starts again from a span that misses it.
-fn Forecast.check(edit self, earliest: Femtos, latest: Femtos) -> Finding {
-  if earliest <= @latest and latest >= @earliest {
-    self = Forecast { earliest: max(@earliest, earliest), latest: min(@latest, latest) }
-    return :fits
-  }
-
-  finding: Finding = if earliest > @latest { :too_slow } else { :too_fast }
-  self = Forecast { earliest, latest }
-  finding
+  forecast: Forecast = Forecast.new(),
 }
 
 pub fn SteeredClock.new(
@@ -270,7 +242,7 @@ pub fn SteeredClock.advance(edit self, elapsed: Duration) fails TickError {
   @reported = reported
   @drift.advance(elapsed)
   @baseline.advance(elapsed)
-  @forecast.advance(micros * (femtos_per_micro + @drift.confirmed_ppb))
+  @forecast.advance(elapsed, @drift.confirmed_ppb)
 
   // A lying majority can put the estimate at the end of time, and that mustn't stop the clock.
   @estimate = min(estimate, last_femto)
@@ -300,7 +272,7 @@ pub fn SteeredClock.steer(edit self, span: Span, guide: Span, plausible: Span) {
     if plausible.has(truth) { measures_soundly(old self, truth, self) }
   }
 
-  @drift.confirm(@forecast.check(to_femtos(plausible.earliest), to_femtos(plausible.latest)))
+  @drift.confirm(@forecast.check(plausible))
   @baseline.observe(plausible)
 
   // A guide may be one liar's report, and reach far beyond what the honest references allow.
@@ -328,10 +300,4 @@ fn corrected(estimate: Femtos, earliest: Femtos, latest: Femtos) -> Femtos {
   if estimate < earliest { return earliest + min(earliest - estimate, half_width) }
   if estimate > latest { return latest - min(estimate - latest, half_width) }
   estimate
-}
-
-fn to_femtos(moment: Moment) -> Femtos { i128(moment.micros()) * femtos_per_micro }
-
-fn to_moment(femtos: Femtos) -> Moment {
-  Moment.epoch() + Int(femtos.floor_div(femtos_per_micro)) * 1us
 }

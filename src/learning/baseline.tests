@@ -1,4 +1,4 @@
-import ../tests/helpers { noon }
+import ../../tests/helpers { noon }
 
 // Each poll is when it comes by the oscillator, how far the references are ahead of that, and their
 // error.

@@ -1,8 +1,8 @@
 // Learns how fast or slow the oscillator runs, from the corrections that the clock needs and the
 // rates that the references have measured, so that it can coast well.
 
-// A rate, in parts per million. Even at the largest, a clock that's slowed only stands still.
-pub type Ppm = Int where 0 <= it <= 1_000_000
+import ../units { Ppm }
+import ./forecast { Finding }
 
 // A range of trims, in parts per billion.
 pub data Rates { low_ppb: Int, high_ppb: Int } where low_ppb <= high_ppb
@@ -31,9 +31,6 @@ pub type Drift {
     and since_correction >= 0s
     and -limit * 1000 <= confirmed_ppb <= limit * 1000
   claim 40 * (@trim - @confirmed_ppb * 1_000_000).abs() <= @limit * 1_000_000_000
-
-// What a span shows about the confirmed rate.
-pub type Finding = fits | too_slow | too_fast
 
 // `limit` is the most that the oscillator may be off by.
 pub fn Drift.new(limit: Ppm) -> Drift {

@@ -1,8 +1,9 @@
 // Measures the oscillator against the references, over as long a time as one rate fits. It never
 // looks at the clock's own time, so no wrong start, correction or coast can mislead it.
 
-import ./drift { Ppm, Rates }
-import ./marzullo { Span }
+import ../marzullo { Span }
+import ../units { Ppm }
+import ./drift { Rates }
 
 const billion = 1_000_000_000
 
