@@ -10,13 +10,13 @@ pub module
 must only panic explicitly
 
 import ./motor { Motor, Step }
-import ./src/learning/baseline { ages_by }
-import ./src/learning/drift { Drift }
 import ./src/hands { Hands, on_dial }
+import ./src/learning/drift { Drift }
+import ./src/learning/learner { checks_forecast, learns_from, measures_soundly, only_ages }
 import ./src/marzullo { encloses_majority, has_majority, is_fair, is_plausible, supports }
 import ./src/steering {
-  SteeredClock, chases_estimate, checks_forecast, closes_by, cuts_lag, follows_span, is_part_of,
-  is_within_limit, measures_soundly, runs_at_learned_rate, runs_forecast,
+  SteeredClock, chases_estimate, closes_by, cuts_lag, follows_span, is_part_of, is_within_limit,
+  runs_at_learned_rate,
 }
 import ./src/units
 import ./src/zone
@@ -78,7 +78,7 @@ pub fn Driver.new<n>(start: Moment, settings: Settings = Settings {}) -> Driver<
   claim result.hands_show().micros() == on_dial(result.local_micros(), settings.step)
   claim result.lag() == 0s and result.pulses_owed() == 0
   claim result.exact_time() == start.micros() * 1_000_000_000 and result.clock.exact_lag() == 0
-  claim identical(result.clock.drift, Drift.new(settings.drift_limit))
+  claim identical(result.clock.learner.drift, Drift.new(settings.drift_limit))
 
   Driver {
     clock: SteeredClock.new(start, settings.slew_limit, settings.drift_limit, settings.coast_limit),
@@ -102,9 +102,10 @@ pub fn Driver.tick<n>(edit self, elapsed: Duration) fails TickError uses Motor {
   claim if succeeds {
     runs_at_learned_rate(old @clock, elapsed, @clock)
       and chases_estimate(old @clock, elapsed, @clock)
-      and runs_forecast(old @clock, elapsed, @clock)
-      and ages_by(old @clock.baseline, elapsed, @clock.baseline)
   }
+
+  // It learns nothing.
+  claim if succeeds { only_ages(old @clock.learner, elapsed, @clock.learner) }
 
   // So if the limit leaves room for the trim, an error closes, and a clock that has none coasts at
   // the learned rate.
@@ -182,7 +183,7 @@ pub fn Driver.poll<n>(edit self, reports: [Span?; n]) -> Agreement<n> {
     }
   }
 
-  // A majority always steers. It changes the learned rate by at most a fortieth of the limit.
+  // A majority always steers.
   claim if result.span is some(span) {
     if is_followed {
       reports[0] is some(report) and follows_span(old @clock, span, report, @clock)
@@ -191,13 +192,19 @@ pub fn Driver.poll<n>(edit self, reports: [Span?; n]) -> Agreement<n> {
     }
   }
 
-  claim (@trim_ppb() - (old self).trim_ppb()).abs() * 40 <= @clock.drift.limit * 1000
+  // It teaches the rate too, but changes it by at most a fortieth of the limit.
+  claim if result.span is not none {
+    correction = @exact_estimate() - (old self).exact_estimate()
+    learns_from(old @clock.learner, correction, @clock.learner)
+  }
+
+  claim (@trim_ppb() - (old self).trim_ppb()).abs() * 40 <= @clock.learner.drift.limit * 1000
 
   // What it finds out about the rate is right for any true time at which the liars are a minority.
   claim every truth: Moment {
     if result.span is not none and is_plausible(reports, truth) {
-      checks_forecast(old @clock, Span { earliest: truth, latest: truth }, @clock)
-        and measures_soundly(old @clock, truth, @clock)
+      checks_forecast(old @clock.learner, Span { earliest: truth, latest: truth }, @clock.learner)
+        and measures_soundly(old @clock.learner, truth, @clock.learner)
     }
   }
 
@@ -255,8 +262,8 @@ pub fn Driver.lag<n>(self) -> Duration {
 
 // Returns what's added to the oscillator's rate to cancel its drift, in parts per billion.
 pub fn Driver.trim_ppb<n>(self) -> Int {
-  claim result == @clock.drift.exact_trim() / 1_000_000
-  claim result.abs() <= @clock.drift.limit * 1000
+  claim result == @clock.learner.drift.exact_trim() / 1_000_000
+  claim result.abs() <= @clock.learner.drift.limit * 1000
 
   @clock.trim_ppb()
 }
@@ -297,9 +304,13 @@ fn Driver.local_time<n>(self) -> Duration { @zone.local_time(@now()) }
 // These are for claims. The exact time, the estimate and the forecast are in femtoseconds.
 pub spec fn Driver.exact_time<n>(self) -> Int { @clock.exact_time() }
 pub spec fn Driver.exact_estimate<n>(self) -> Int { @clock.exact_estimate() }
-pub spec fn Driver.exact_forecast<n>(self) -> (Int, Int) { @clock.exact_forecast() }
-pub spec fn Driver.confirmed_ppb<n>(self) -> Int { @clock.drift.confirmed_ppb }
-pub spec fn Driver.drift_limit<n>(self) -> Ppm { @clock.drift.limit }
+
+pub spec fn Driver.exact_forecast<n>(self) -> (Int, Int) {
+  (@clock.learner.forecast.earliest, @clock.learner.forecast.latest)
+}
+
+pub spec fn Driver.confirmed_ppb<n>(self) -> Int { @clock.learner.drift.confirmed_ppb }
+pub spec fn Driver.drift_limit<n>(self) -> Ppm { @clock.learner.drift.limit }
 pub spec fn Driver.slew_limit<n>(self) -> Ppm { @clock.slew_limit }
 pub spec fn Driver.coast_limit<n>(self) -> Duration { @clock.coast_limit }
 pub spec fn Driver.has_preference<n>(self) -> Bool { @prefers_first }
@@ -308,14 +319,14 @@ pub spec fn Driver.is_in_doubt<n>(self) -> Bool { @hands.is_in_doubt }
 pub spec fn Driver.step<n>(self) -> Step { @hands.step }
 pub spec fn Driver.local_micros<n>(self) -> Int { @now().micros() + @offset().micros() }
 
-pub spec fn Driver.measured_micros<n>(self) -> Int { @clock.baseline.age_micros() }
+pub spec fn Driver.measured_micros<n>(self) -> Int { @clock.learner.baseline.age_micros() }
 
 pub spec fn Driver.allows_trim<n>(self, trim_ppb: Int, truth: Moment) -> Bool {
-  @clock.baseline.allows(trim_ppb, truth)
+  @clock.learner.baseline.allows(trim_ppb, truth)
 }
 
 pub spec fn Driver.finds_likely<n>(self, trim_ppb: Int) -> Bool {
-  likely = @clock.baseline.likely_rates()
+  likely = @clock.learner.baseline.likely_rates()
   likely.low_ppb <= trim_ppb <= likely.high_ppb
 }
 

@@ -2,9 +2,7 @@
 // true time, which a poll may move at once, and the reported time, which chases the estimate at a
 // limited rate.
 
-import ./learning/baseline { Baseline, ages_by }
-import ./learning/drift { Drift, heads_for, learns_cautiously }
-import ./learning/forecast { Forecast }
+import ./learning/learner { Learner, checks_forecast, learns_from, measures_soundly, only_ages }
 import ./marzullo { Span }
 import ./units { Femtos, Ppm, femtos_per_micro, last_femto, to_femtos, to_moment }
 
@@ -25,11 +23,9 @@ TickError is Shown {
 pub type SteeredClock {
   pub readonly slew_limit: Ppm,
   pub readonly coast_limit: CoastLimit,
-  pub readonly drift: Drift,
-  pub readonly baseline: Baseline,
+  pub readonly learner: Learner,
   reported: Femtos,
   estimate: Femtos,
-  forecast: Forecast = Forecast.new(),
 }
 
 pub fn SteeredClock.new(
@@ -44,8 +40,7 @@ pub fn SteeredClock.new(
   SteeredClock {
     slew_limit,
     coast_limit,
-    drift: Drift.new(drift_limit),
-    baseline: Baseline.new(drift_limit),
+    learner: Learner.new(drift_limit),
     reported: femtos,
     estimate: femtos,
   }
@@ -83,16 +78,13 @@ pub spec fn SteeredClock.learned_rate(self) -> Int { 1_000_000_000 + @trim_ppb()
 // billion. If it's negative, the reported time can't keep up with the estimate.
 pub spec fn SteeredClock.spare_ppb(self) -> Int { @slew_limit * 1000 - @trim_ppb().abs() }
 
-// Says that the estimate ran at the learned rate, or to the end of time, and nothing was learned.
+// Says that the estimate ran at the learned rate, or to the end of time.
 pub spec fn runs_at_learned_rate(
   before: SteeredClock,
   elapsed: Duration,
   after: SteeredClock,
 ) -> Bool {
   after.estimate == min(before.estimate + elapsed.micros() * before.learned_rate(), last_femto)
-    and after.drift.exact_trim() == before.drift.exact_trim()
-    and after.drift.limit == before.drift.limit
-    and after.drift.since_correction == before.drift.since_correction + elapsed
 }
 
 // Says that the reported time was corrected toward the estimate and not past it, and that it either
@@ -132,7 +124,7 @@ spec fn aim(estimate: Int, guide: Span) -> Int {
 }
 
 // Says that the estimate went as near to the guide's aim as the span allows. So it's now inside
-// both, and didn't move if it already was. The rate learned what it should, and no more.
+// both, and didn't move if it already was.
 pub spec fn follows_span(
   before: SteeredClock,
   span: Span,
@@ -141,57 +133,10 @@ pub spec fn follows_span(
 ) -> Bool {
   earliest = max(span.earliest, guide.earliest).micros() * 1_000_000_000
   latest = min(span.latest, guide.latest).micros() * 1_000_000_000
-  likely = after.baseline.likely_rates()
 
   after.estimate == min(max(aim(before.estimate, guide), earliest), latest)
     and earliest <= after.estimate <= latest
-    and learns_cautiously(before.drift, after.estimate - before.estimate, likely, after.drift)
-    and heads_for(before.drift, likely, after.drift)
-    and after.drift.limit == before.drift.limit
-    and if earliest <= before.estimate <= latest {
-      after.estimate == before.estimate
-        and after.drift.since_correction == before.drift.since_correction
-    } else {
-      after.drift.since_correction == 0s
-    }
-}
-
-// The ends of the forecast, in femtoseconds.
-pub spec fn SteeredClock.exact_forecast(self) -> (Int, Int) {
-  (@forecast.earliest, @forecast.latest)
-}
-
-// Says that the forecast ran at the confirmed rate, or to the end of time.
-pub spec fn runs_forecast(before: SteeredClock, elapsed: Duration, after: SteeredClock) -> Bool {
-  femtos = elapsed.micros() * (1_000_000_000 + before.drift.confirmed_ppb)
-
-  after.forecast.earliest == min(before.forecast.earliest + femtos, last_femto)
-    and after.forecast.latest == min(before.forecast.latest + femtos, last_femto)
-    and after.drift.confirmed_ppb == before.drift.confirmed_ppb
-}
-
-// Says that the confirmed rate only moved if the span missed the forecast on that side, and by at
-// most a fortieth of the limit. Each end of the forecast is as it was, with the same rate, or else
-// leaves out none of the span.
-pub spec fn checks_forecast(before: SteeredClock, span: Span, after: SteeredClock) -> Bool {
-  earliest = span.earliest.micros() * 1_000_000_000
-  latest = span.latest.micros() * 1_000_000_000
-  change = after.drift.confirmed_ppb - before.drift.confirmed_ppb
-
-  40 * change.abs() <= before.drift.limit * 1000
-    and (change <= 0 or earliest > before.forecast.latest)
-    and (change >= 0 or latest < before.forecast.earliest)
-    and (after.forecast.earliest <= earliest
-      or (change == 0 and after.forecast.earliest == before.forecast.earliest))
-    and (after.forecast.latest >= latest
-      or (change == 0 and after.forecast.latest == before.forecast.latest))
-}
-
-// Says that no trim was ruled out that's right, if this is the true time.
-pub spec fn measures_soundly(before: SteeredClock, truth: Moment, after: SteeredClock) -> Bool {
-  every trim_ppb: Int {
-    if before.baseline.allows(trim_ppb, truth) { after.baseline.allows(trim_ppb, truth) }
-  }
+    and if earliest <= before.estimate <= latest { after.estimate == before.estimate }
 }
 
 // Says that the lag is what it was or the coast limit, whichever is smaller, on the same side, and
@@ -207,7 +152,7 @@ pub spec fn cuts_lag(before: SteeredClock, after: SteeredClock) -> Bool {
 // Returns how far the reported time is behind the estimate, which is negative if it's ahead.
 pub fn SteeredClock.lag(self) -> Duration { to_moment(@estimate) - @now() }
 
-pub fn SteeredClock.trim_ppb(self) -> Int { @drift.trim_ppb() }
+pub fn SteeredClock.trim_ppb(self) -> Int { @learner.trim_ppb() }
 
 // Runs the clock on by the time that the oscillator has counted.
 pub fn SteeredClock.advance(edit self, elapsed: Duration) fails TickError {
@@ -223,8 +168,7 @@ pub fn SteeredClock.advance(edit self, elapsed: Duration) fails TickError {
     runs_at_learned_rate(old self, elapsed, self) and chases_estimate(old self, elapsed, self)
   }
 
-  claim if succeeds { runs_forecast(old self, elapsed, self) }
-  claim if succeeds { ages_by(old @baseline, elapsed, @baseline) }
+  claim if succeeds { only_ages(old @learner, elapsed, @learner) }
 
   // A tick is only refused if it's negative, or could reach the end of time at double speed.
   claim if elapsed < 0s { fails }
@@ -240,22 +184,19 @@ pub fn SteeredClock.advance(edit self, elapsed: Duration) fails TickError {
   if reported > last_femto { fail :end_of_time }
 
   @reported = reported
-  @drift.advance(elapsed)
-  @baseline.advance(elapsed)
-  @forecast.advance(elapsed, @drift.confirmed_ppb)
+  @learner.advance(elapsed)
 
   // A lying majority can put the estimate at the end of time, and that mustn't stop the clock.
   @estimate = min(estimate, last_femto)
 }
 
 // Steers by `guide`, which is the span that a majority agreed on or a report that overlaps it, and
-// ends up inside that span either way. A liar may have helped to choose both, so only `plausible`,
-// which has the true time even then, can measure or confirm a rate. The reported time only responds
-// in later ticks.
+// ends up inside that span either way. The reported time only responds in later ticks. The rate is
+// learned from `plausible`, which has the true time while fewer than half of the references lie.
 pub fn SteeredClock.steer(edit self, span: Span, guide: Span, plausible: Span) {
   require span.overlaps(guide)
   claim @exact_time() == (old self).exact_time() and @slew_limit == old @slew_limit
-  claim follows_span(old self, span, guide, self) and checks_forecast(old self, plausible, self)
+  claim follows_span(old self, span, guide, self)
 
   // Wherever in the span the true time is, the estimate ends up within the span's width of it. If
   // it's in the guide too, the estimate ends up no further from it than it was.
@@ -268,17 +209,16 @@ pub fn SteeredClock.steer(edit self, span: Span, guide: Span, plausible: Span) {
     }
   }
 
+  claim learns_from(old @learner, @estimate - old @estimate, @learner)
+  claim checks_forecast(old @learner, plausible, @learner)
   claim every truth: Moment {
-    if plausible.has(truth) { measures_soundly(old self, truth, self) }
+    if plausible.has(truth) { measures_soundly(old @learner, truth, @learner) }
   }
-
-  @drift.confirm(@forecast.check(plausible))
-  @baseline.observe(plausible)
 
   // A guide may be one liar's report, and reach far beyond what the honest references allow.
   estimate = corrected(@estimate, to_femtos(guide.earliest), to_femtos(guide.latest))
     .clamp(to_femtos(span.earliest), to_femtos(span.latest))
-  @drift.learn(estimate - @estimate, @baseline.likely_rates())
+  @learner.learn(plausible, estimate - @estimate)
   @estimate = estimate
 }
 
