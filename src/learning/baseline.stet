@@ -4,6 +4,7 @@
 import ../marzullo { Span }
 import ../units { Ppm }
 import ./drift { Rates }
+import ./limits { fastest_drift_ppb, largest_change_ppb }
 
 const billion = 1_000_000_000
 
@@ -52,16 +53,15 @@ pub spec fn ages_by(before: Baseline, elapsed: Duration, after: Baseline) -> Boo
 }
 
 pub fn Baseline.new(drift_limit: Ppm) -> Baseline {
-  // A rate beyond this means that the time jumped, as it does when a majority lies.
-  most = 4 * drift_limit * 1000
+  most = fastest_drift_ppb(drift_limit)
   Baseline { drift_limit, rates: Rates { low_ppb: -most, high_ppb: most } }
 }
 
 // Returns the trims that may be right by now. What was measured is an average, so this leaves
-// frequent polls a fortieth of the limit in which to follow the oscillator as it wanders. Rare ones
-// get far less, or a coast could drift by more than it's allowed to close.
+// frequent polls one poll's largest change in which to follow the oscillator as it wanders. Rare
+// ones get far less, or a coast could drift by more than it's allowed to close.
 pub fn Baseline.likely_rates(self) -> Rates {
-  leeway = @drift_limit * 1000 / 40 * 1h.micros() / (1h + @longest_gap).micros()
+  leeway = largest_change_ppb(@drift_limit) * 1h.micros() / (1h + @longest_gap).micros()
   Rates { low_ppb: @rates.low_ppb - leeway, high_ppb: @rates.high_ppb + leeway }
 }
 
@@ -95,7 +95,9 @@ pub fn Baseline.observe(edit self, span: Span) {
 
   @latest = Sighting { span }
 
-  // A vague first span would blur all that's measured from it.
+  // A vague first span would blur all that's measured from it, but to replace it is to give up its
+  // age, which is what narrows the rates. So it only gives way to one that's under half as wide, or
+  // reports that sharpened a little at each poll would keep it young.
   keeps_first = @first is some(first) and width(first.span) <= 2 * width(span)
   if not keeps_first { @first = @latest }
 }

@@ -1,18 +1,15 @@
-// Learns how fast or slow the oscillator runs, from the corrections that the clock needs and the
-// rates that the references have measured, so that it can coast well.
+// Holds the trim, and moves it by the corrections that the clock needs and the rates that the
+// references have measured.
 
 import ../units { Ppm }
 import ./forecast { Finding }
+import ./limits { fastest_drift_ppb, largest_change_ppb }
 
 // A range of trims, in parts per billion.
 pub data Rates { low_ppb: Int, high_ppb: Int } where low_ppb <= high_ppb
 
 // A correction is spread over this long, so that one noisy poll can't upset the rate.
 const settling_time = 1h
-
-// It takes this many corrections to move the trim from 0 to its limit. After a long coast, a lie of
-// seconds looks like drift, and one false majority mustn't spoil the next coast too.
-const corrections_to_limit = 40
 
 // The trim is kept in parts per 10^15, since frequent polls each teach less than a part per
 // billion.
@@ -111,7 +108,7 @@ pub fn Drift.learn(edit self, femtos: i128, likely: Rates) {
   )
 
   bound = @limit * trim_per_ppm
-  largest_change = bound / corrections_to_limit
+  largest_change = largest_change_ppb(@limit) * trim_per_ppb
   confirmed = @confirmed_ppb * trim_per_ppb
   @trim = Int(wanted.clamp(@trim - largest_change, @trim + largest_change))
     .clamp(confirmed - largest_change, confirmed + largest_change)
@@ -120,11 +117,9 @@ pub fn Drift.learn(edit self, femtos: i128, likely: Rates) {
   if femtos != 0 { @since_correction = 0s }
 }
 
-// Returns the change in the trim that a correction calls for.
+// Returns the change in the trim that a correction calls for, which is 0 if drift can't explain it.
 fn Drift.taught_by(self, femtos: i128) -> i128 {
-  // The oscillator and the trim may each be off by the limit, and a correction may be twice the
-  // error that was seen. One that's larger means that the clock was set wrong, or was lied to.
-  most = i128(@since_correction.micros()) * (4 * @limit * 1000)
+  most = i128(@since_correction.micros()) * fastest_drift_ppb(@limit)
   if not (-most <= femtos <= most) { return 0 }
 
   femtos * trim_per_ppb / (@since_correction + settling_time).micros()
