@@ -10,12 +10,14 @@ pub module
 must only panic explicitly
 
 import ./motor { Motor, Step }
-import ./src/hands { Hands, on_dial }
+import ./src/hands { Hands, confirmed_pulses, on_dial }
 import ./src/learning/drift { Drift }
-import ./src/learning/learner { checks_forecast, learns_from, measures_soundly, only_ages }
-import ./src/marzullo { encloses_majority, has_majority, is_fair, is_plausible, supports }
+import ./src/learning/learner { learns_from, learns_soundly, only_ages }
+import ./src/marzullo {
+  encloses_majority, has_majority, is_fair, is_plausible, supports, trusts_honest,
+}
 import ./src/steering {
-  SteeredClock, chases_estimate, closes_by, cuts_lag, follows_span, is_part_of, is_within_limit,
+  SteeredClock, chases_estimate, closes_lag, cuts_lag, follows_span, is_within_limit,
   runs_at_learned_rate,
 }
 import ./src/units
@@ -62,10 +64,15 @@ pub data Settings {
 // The driver of a clock that has n references. It holds no memory but its own few fields.
 pub type Driver<n> { clock: SteeredClock, prefers_first: Bool, zone: Zone, hands: Hands }
   claim every pub method { @now() >= (old self).now() }
-  claim every pub method { @coast_limit() == (old self).coast_limit() }
-  claim every pub method { @prefers_first == old @prefers_first }
+
+  // No call changes a setting.
   claim every pub method {
-    identical(@zone, old @zone) and @hands.step == old @hands.step
+    @slew_limit() == (old self).slew_limit()
+      and @drift_limit() == (old self).drift_limit()
+      and @step() == (old self).step()
+      and @coast_limit() == (old self).coast_limit()
+      and identical(@zone, old @zone)
+      and @prefers_first == old @prefers_first
   }
 
 // Starts a clock at a time in UTC, and assumes that its hands are right for that. The reported time
@@ -91,49 +98,26 @@ pub fn Driver.new<n>(start: Moment, settings: Settings = Settings {}) -> Driver<
 // Runs the clock on by what the oscillator has counted since the last tick, and sends the motor
 // the pulses that are then due. If it fails, nothing has changed.
 pub fn Driver.tick<n>(edit self, elapsed: Duration) fails TickError uses Motor {
-  claim @slew_limit() == (old self).slew_limit()
-  claim if succeeds {
-    is_within_limit(@exact_time() - (old self).exact_time(), elapsed.micros(), @slew_limit())
-  } else {
-    identical(self, old self) and Motor.pulse never called
-  }
+  // It's only refused if it's negative or the end of time is near, and then it does nothing.
+  claim if elapsed < 0s { fails }
+  claim if elapsed >= 0s and (old self).now().micros() + 2 * elapsed.micros() < 1 << 59 { succeeds }
+  claim if fails { identical(self, old self) and Motor.pulse never called }
 
-  // The estimate runs at the learned rate, and the reported time moves toward it and never past it.
+  // The estimate runs at the learned rate, and the reported time chases it within the slew limit.
   claim if succeeds {
     runs_at_learned_rate(old @clock, elapsed, @clock)
       and chases_estimate(old @clock, elapsed, @clock)
+      and closes_lag(old @clock, elapsed, @clock)
+      and is_within_limit(@exact_time() - (old self).exact_time(), elapsed.micros(), @slew_limit())
   }
 
-  // It learns nothing.
+  // It learns nothing about the rate.
   claim if succeeds { only_ages(old @clock.learner, elapsed, @clock.learner) }
 
-  // So if the limit leaves room for the trim, an error closes, and a clock that has none coasts at
-  // the learned rate.
-  spec spare = (old @clock).spare_ppb()
-  claim if succeeds and spare >= 0 {
-    closes_by((old @clock).exact_lag(), elapsed.micros() * spare, @clock.exact_lag())
-  }
-
-  claim if succeeds and spare >= 0 and (old @clock).exact_lag() == 0 {
-    @exact_time() - (old self).exact_time() == elapsed.micros() * (1_000_000_000 + @trim_ppb())
-  }
-
-  // Whatever it gains on the learned rate comes out of the lag.
-  claim if succeeds and spare >= 0 {
-    gained =
-      @exact_time() - (old self).exact_time() - elapsed.micros() * (1_000_000_000 + @trim_ppb())
-    is_part_of(gained, (old @clock).exact_lag() - @clock.exact_lag())
-  }
-
-  claim if elapsed < 0s { fails }
-  claim if elapsed >= 0s and (old self).now().micros() + 2 * elapsed.micros() < 1 << 59 { succeeds }
-
   // It sends the pulses that are owed at the new time, unless the motor stops them.
-  claim @hands.position
-    == (old @hands).position_after(Motor.pulse.calls.count(call => call.result is :confirmed))
+  claim @hands.position == (old @hands).position_after(confirmed_pulses())
   claim if succeeds {
-    @pulses_owed() + Motor.pulse.calls.count(call => call.result is :confirmed)
-      == (old @hands).owed(@local_time())
+    @pulses_owed() + confirmed_pulses() == (old @hands).owed(@local_time())
   }
 
   claim if succeeds {
@@ -161,61 +145,43 @@ pub fn Driver.tick<n>(edit self, elapsed: Duration) fails TickError uses Motor {
 pub fn Driver.poll<n>(edit self, reports: [Span?; n]) -> Agreement<n> {
   claim never allocates
   claim terminates
+
+  // It never moves the reported time or the hands.
+  claim @exact_time() == (old self).exact_time()
+  claim identical(@hands, old @hands) and Motor.pulse never called
+
+  // The span and the verdicts are a majority's, and so are right if most references are honest.
   claim encloses_majority(result.span, reports)
   claim every i in 0..n { is_fair(result.verdicts[i], reports[i], result.span) }
-
-  // Whatever the true time is, if most references are honest then the span has it, and none of
-  // them is turned away.
   claim every truth: Moment {
-    if has_majority(reports, truth) {
-      supports(result.span, truth) and every i in 0..n {
-        if supports(reports[i], truth) { result.verdicts[i] is :accepted }
-      }
-    }
+    if has_majority(reports, truth) { trusts_honest(result, reports, truth) }
   }
 
-  // Nor can the rest of them then push the estimate further from the true time, unless the poll
-  // follows a preferred reference that's wrong.
+  // A majority steers the estimate, by the span or by a preferred report that it accepts.
   spec is_followed = (old @prefers_first) and n > 0 and result.verdicts[0] is :accepted
+  claim if result.span is some(span) {
+    (if is_followed { reports[0] } else { result.span }) is some(guide)
+      and follows_span(old @clock, span, guide, @clock)
+  }
+
+  // If most are honest, that takes it no further from the true time, unless a liar was followed.
   claim every truth: Moment {
     if has_majority(reports, truth) and (not is_followed or supports(reports[0], truth)) {
       @clock.estimate_error(truth) <= (old @clock).estimate_error(truth)
     }
   }
 
-  // A majority always steers.
-  claim if result.span is some(span) {
-    if is_followed {
-      reports[0] is some(report) and follows_span(old @clock, span, report, @clock)
-    } else {
-      follows_span(old @clock, span, span, @clock)
-    }
-  }
-
-  // It teaches the rate too, but changes it by at most a fortieth of the limit.
+  // A majority teaches the rate a little, and what it finds is right while liars are a minority.
+  claim (@trim_ppb() - (old self).trim_ppb()).abs() * 40 <= @drift_limit() * 1000
   claim if result.span is not none {
     correction = @exact_estimate() - (old self).exact_estimate()
-    learns_from(old @clock.learner, correction, @clock.learner)
-  }
-
-  claim (@trim_ppb() - (old self).trim_ppb()).abs() * 40 <= @clock.learner.drift.limit * 1000
-
-  // What it finds out about the rate is right for any true time at which the liars are a minority.
-  claim every truth: Moment {
-    if result.span is not none and is_plausible(reports, truth) {
-      checks_forecast(old @clock.learner, Span { earliest: truth, latest: truth }, @clock.learner)
-        and measures_soundly(old @clock.learner, truth, @clock.learner)
+    learns_from(old @clock.learner, correction, @clock.learner) and every truth: Moment {
+      if is_plausible(reports, truth) { learns_soundly(old @clock.learner, truth, @clock.learner) }
     }
   }
 
-  // The reported time doesn't jump.
-  claim @exact_time() == (old self).exact_time() and @slew_limit() == (old self).slew_limit()
-
-  claim identical(@hands, old @hands) and Motor.pulse never called
-
-  // A poll with no majority cuts the lag down to the coast limit, and changes nothing else.
-  spec is_small =
-    (old @clock).exact_lag().abs() <= (old self).coast_limit().micros() * 1_000_000_000
+  // With no majority, it cuts the lag down to the coast limit, and changes nothing else.
+  spec is_small = (old @clock).exact_lag().abs() <= (old @coast_limit()).micros() * 1_000_000_000
   claim if result.span is none { cuts_lag(old @clock, @clock) }
   claim if result.span is none and is_small { identical(self, old self) }
 

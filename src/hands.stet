@@ -49,17 +49,13 @@ pub fn Hands.catch_up(edit self, time: Duration) {
   claim @step == old @step
 
   // Each confirmed pulse counts for one step, and pays off one that was owed.
-  claim @position
-    == (old self).position_after(Motor.pulse.calls.count(call => call.result is :confirmed))
-  claim @owed(time)
-    == (old self).owed(time) - Motor.pulse.calls.count(call => call.result is :confirmed)
+  claim @position == (old self).position_after(confirmed_pulses())
+  claim @owed(time) == (old self).owed(time) - confirmed_pulses()
 
   // Each pulse is owed, and is for the step after the last confirmed one.
   claim before Motor.pulse(polarity) {
-    Motor.pulse.calls.count(call => call.result is :confirmed) < (old self).owed(time)
-      and (polarity is :positive)
-        == ((old @position + Motor.pulse.calls.count(call => call.result is :confirmed) + 1) % 2
-          == 0)
+    confirmed_pulses() < (old self).owed(time)
+      and (polarity is :positive) == ((old @position + confirmed_pulses() + 1) % 2 == 0)
   }
 
   claim before Motor.pulse(_) { Motor.pulse never returned :unconfirmed }
@@ -67,8 +63,7 @@ pub fn Hands.catch_up(edit self, time: Duration) {
   claim @owed(time) == 0 or @is_in_doubt
 
   for sent in 0..@owed(time) {
-    invariant Motor.pulse.calls.count(call => call.result is :confirmed) == sent
-      and @position == (old self).position_after(sent)
+    invariant confirmed_pulses() == sent and @position == (old self).position_after(sent)
     invariant @owed(time) == (old self).owed(time) - sent
 
     next = @next_position()
@@ -77,6 +72,9 @@ pub fn Hands.catch_up(edit self, time: Duration) {
     @position = next
   }
 }
+
+// How many pulses the motor has confirmed so far, in the call that a claim is about.
+pub spec fn confirmed_pulses() -> Int { Motor.pulse.calls.count(call => call.result is :confirmed) }
 
 // What right hands show for a time, in microseconds past twelve.
 pub spec fn on_dial(micros: Int, step: Step) -> Int {

@@ -81,6 +81,13 @@ pub spec fn is_fair(verdict: Verdict, report: Span?, agreed: Span?) -> Bool {
 // The outcome of polling n references. The span is none if no moment had a majority.
 pub data Agreement<n> { span: Span?, verdicts: [Verdict; n] }
 
+// Says that the agreed span has the true time, and that every honest reference was accepted.
+pub spec fn trusts_honest<n>(agreement: Agreement<n>, reports: [Span?; n], truth: Moment) -> Bool {
+  supports(agreement.span, truth) and every i in 0..n {
+    if supports(reports[i], truth) { agreement.verdicts[i] is :accepted }
+  }
+}
+
 // Finds the smallest span that encloses every moment that more than half of the references
 // support, and judges each reference by it. Pass none for one that didn't answer, since it still
 // counts toward the size of a majority.

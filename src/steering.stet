@@ -2,7 +2,7 @@
 // true time, which a poll may move at once, and the reported time, which chases the estimate at a
 // limited rate.
 
-import ./learning/learner { Learner, checks_forecast, learns_from, measures_soundly, only_ages }
+import ./learning/learner { Learner, checks_forecast, learns_from, learns_soundly, only_ages }
 import ./marzullo { Span }
 import ./units { Femtos, Ppm, femtos_per_micro, last_femto, to_femtos, to_moment }
 
@@ -97,6 +97,19 @@ pub spec fn chases_estimate(before: SteeredClock, elapsed: Duration, after: Stee
 
   min(needed, 0) <= correction <= max(needed, 0)
     and (correction == needed or correction.abs() == micros * before.slew_limit * 1000)
+}
+
+// Says what a tick did to the lag, if the slew limit has room for the trim. The lag closed as fast
+// as the rest of the limit allows, and whatever the clock gained on the learned rate came out of
+// it. So a clock that had none ran at exactly that rate.
+pub spec fn closes_lag(before: SteeredClock, elapsed: Duration, after: SteeredClock) -> Bool {
+  gained = after.reported - before.reported - elapsed.micros() * after.learned_rate()
+
+  if before.spare_ppb() >= 0 {
+    closes_by(before.exact_lag(), elapsed.micros() * before.spare_ppb(), after.exact_lag())
+      and is_part_of(gained, before.exact_lag() - after.exact_lag())
+      and if before.exact_lag() == 0 { gained == 0 }
+  }
 }
 
 // Says that a lag didn't change sides, and shrank by at least `femtos` or else to nothing.
@@ -212,7 +225,7 @@ pub fn SteeredClock.steer(edit self, span: Span, guide: Span, plausible: Span) {
   claim learns_from(old @learner, @estimate - old @estimate, @learner)
   claim checks_forecast(old @learner, plausible, @learner)
   claim every truth: Moment {
-    if plausible.has(truth) { measures_soundly(old @learner, truth, @learner) }
+    if plausible.has(truth) { learns_soundly(old @learner, truth, @learner) }
   }
 
   // A guide may be one liar's report, and reach far beyond what the honest references allow.

@@ -50,7 +50,7 @@ pub fn Learner.advance(edit self, elapsed: Duration) {
 pub fn Learner.learn(edit self, plausible: Span, correction: i128) {
   claim learns_from(old self, correction, self) and checks_forecast(old self, plausible, self)
   claim every truth: Moment {
-    if plausible.has(truth) { measures_soundly(old self, truth, self) }
+    if plausible.has(truth) { learns_soundly(old self, truth, self) }
   }
 
   @baseline.observe(plausible)
@@ -88,6 +88,12 @@ pub spec fn learns_from(before: Learner, correction: Int, after: Learner) -> Boo
       == if correction == 0 { before.drift.since_correction } else { 0s }
 }
 
+// Says that all that a poll found out about the rate is right, if this is the true time.
+pub spec fn learns_soundly(before: Learner, truth: Moment, after: Learner) -> Bool {
+  checks_forecast(before, Span { earliest: truth, latest: truth }, after)
+    and measures_soundly(before, truth, after)
+}
+
 // Says that the confirmed rate only moved if the span missed the forecast on that side, and by at
 // most a fortieth of the limit. Each end of the forecast is as it was, with the same rate, or else
 // leaves out none of the span.
@@ -106,7 +112,7 @@ pub spec fn checks_forecast(before: Learner, span: Span, after: Learner) -> Bool
 }
 
 // Says that no trim was ruled out that's right, if this is the true time.
-pub spec fn measures_soundly(before: Learner, truth: Moment, after: Learner) -> Bool {
+spec fn measures_soundly(before: Learner, truth: Moment, after: Learner) -> Bool {
   every trim_ppb: Int {
     if before.baseline.allows(trim_ppb, truth) { after.baseline.allows(trim_ppb, truth) }
   }
