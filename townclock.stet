@@ -267,35 +267,57 @@ pub fn Driver.waiting_ahead<n>(self) -> Duration {
 // Returns the time that the hands should show, counted from the start of 1970.
 fn Driver.local_time<n>(self) -> Duration { @zone.local_time(@now()) }
 
-// These are for claims. The exact time, the estimate and the forecast are in femtoseconds.
+// The rest of this file is for claims, such as the laws in proved.stet, and is never built.
+
+// The settings that the driver was started with.
+pub spec fn Driver.slew_limit<n>(self) -> Ppm { @clock.slew_limit }
+pub spec fn Driver.drift_limit<n>(self) -> Ppm { @clock.learner.drift.limit }
+pub spec fn Driver.step<n>(self) -> Step { @hands.step }
+pub spec fn Driver.coast_limit<n>(self) -> Duration { @clock.coast_limit }
+pub spec fn Driver.has_preference<n>(self) -> Bool { @prefers_first }
+
+// The reported time in femtoseconds since 1970, before it's rounded down to a Moment.
 pub spec fn Driver.exact_time<n>(self) -> Int { @clock.exact_time() }
+
+// The estimate of the true time, in femtoseconds since 1970.
 pub spec fn Driver.exact_estimate<n>(self) -> Int { @clock.exact_estimate() }
 
+// Says that two drivers are alike in all that keeps time: the reported time, the estimate, the
+// limits and what they've learned. Their zones, hands and preferences may differ.
+pub spec fn Driver.keeps_same_time<n>(self, other: Driver<n>) -> Bool {
+  identical(@clock, other.clock)
+}
+
+// The last trim that the references bore out. src/learning/learner.stet explains this, and the
+// terms in the next four.
+pub spec fn Driver.confirmed_ppb<n>(self) -> Int { @clock.learner.drift.confirmed_ppb }
+
+// The earliest and the latest that the true time can be if the confirmed rate is right, in
+// femtoseconds since 1970.
 pub spec fn Driver.exact_forecast<n>(self) -> (Int, Int) {
   (@clock.learner.forecast.earliest, @clock.learner.forecast.latest)
 }
 
-pub spec fn Driver.confirmed_ppb<n>(self) -> Int { @clock.learner.drift.confirmed_ppb }
-pub spec fn Driver.drift_limit<n>(self) -> Ppm { @clock.learner.drift.limit }
-pub spec fn Driver.slew_limit<n>(self) -> Ppm { @clock.slew_limit }
-pub spec fn Driver.coast_limit<n>(self) -> Duration { @clock.coast_limit }
-pub spec fn Driver.has_preference<n>(self) -> Bool { @prefers_first }
-pub spec fn Driver.last_confirmed_step<n>(self) -> Int { @hands.position }
-pub spec fn Driver.is_in_doubt<n>(self) -> Bool { @hands.is_in_doubt }
-pub spec fn Driver.step<n>(self) -> Step { @hands.step }
-pub spec fn Driver.local_micros<n>(self) -> Int { @now().micros() + @offset().micros() }
-
+// What the oscillator has counted since the oldest poll that its rate is being measured from.
 pub spec fn Driver.measured_micros<n>(self) -> Int { @clock.learner.baseline.age_micros() }
 
+// Says that the measuring hasn't ruled out this trim, and that it leads from the polls that are
+// being measured from to this true time. So an honest poll now couldn't rule it out either.
 pub spec fn Driver.allows_trim<n>(self, trim_ppb: Int, truth: Moment) -> Bool {
   @clock.learner.baseline.allows(trim_ppb, truth)
 }
 
+// Says that this trim is among the likely rates, which the learned rate heads for.
 pub spec fn Driver.finds_likely<n>(self, trim_ppb: Int) -> Bool {
   likely = @clock.learner.baseline.likely_rates()
   likely.low_ppb <= trim_ppb <= likely.high_ppb
 }
 
-pub spec fn Driver.keeps_same_time<n>(self, other: Driver<n>) -> Bool {
-  identical(@clock, other.clock)
-}
+// The time that the hands should show, in microseconds since the start of 1970 in local time.
+pub spec fn Driver.local_micros<n>(self) -> Int { @now().micros() + @offset().micros() }
+
+// The step that the motor last confirmed, or that the driver was told, counted from twelve.
+pub spec fn Driver.last_confirmed_step<n>(self) -> Int { @hands.position }
+
+// Says that a pulse went unconfirmed, so the hands may be a step further on than that.
+pub spec fn Driver.is_in_doubt<n>(self) -> Bool { @hands.is_in_doubt }
