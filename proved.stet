@@ -8,17 +8,18 @@ import ./src/steering { closes_by, is_part_of }
 import ./src/simulated/scripted_motor { ScriptedMotor }
 import ./townclock { Agreement, Driver, Settings, Span, Zone }
 
-pub type Event = tick(Duration) | poll([Span?; 5])
+// Each call that changes a driver.
+pub type Call = tick(Duration) | poll([Span?; 5]) | tell(Duration)
 
-// What the oscillator counts during some events, in microseconds.
-spec fn length(events: [Event]) -> Int {
-  events.sum(event => if event is :tick(elapsed) { elapsed.micros() } else { 0 })
+// What the oscillator counts during some calls, in microseconds.
+spec fn length(calls: [Call]) -> Int {
+  calls.sum(call => if call is :tick(elapsed) { elapsed.micros() } else { 0 })
 }
 
 // Between any two readings, whatever the references said, the clock hasn't gone backwards, and it
 // differs from the oscillator by no more than its limit and a microsecond of rounding. The result
 // is what the oscillator counted, in microseconds.
-pub fn run(edit driver: Driver<5>, events: [Event]) -> Int {
+pub fn run(edit driver: Driver<5>, calls: [Call]) -> Int {
   claim driver.now() >= (old driver).now()
   claim if succeeds {
     correction = (driver.now() - (old driver).now()).micros() - result
@@ -26,26 +27,27 @@ pub fn run(edit driver: Driver<5>, events: [Event]) -> Int {
   }
 
   // No tick is dropped, and none is refused unless it's negative or the end of time is near.
-  claim if succeeds { result == length(events) }
+  claim if succeeds { result == length(calls) }
   claim if fails {
-    any at in 0..events.size {
-      events[at] is :tick(elapsed)
-        and (elapsed < 0s or (old driver).now().micros() + 2 * length(events[..=at]) >= 1 << 59)
+    any at in 0..calls.size {
+      calls[at] is :tick(elapsed)
+        and (elapsed < 0s or (old driver).now().micros() + 2 * length(calls[..=at]) >= 1 << 59)
     }
   }
 
   var counted = 0
-  for at, event in events {
-    invariant counted == length(events[..at])
+  for at, call in calls {
+    invariant counted == length(calls[..at])
     invariant (driver.exact_time() - (old driver).exact_time() - counted * 1_000_000_000).abs()
       <= counted * driver.slew_limit() * 1000
 
-    match event {
+    match call {
       :tick(elapsed) => {
         driver.tick(elapsed)
         counted += elapsed.micros()
       }
       :poll(reports) => _ = driver.poll(reports)
+      :tell(shows) => driver.tell_hands(shows)
     }
   }
 
@@ -56,6 +58,15 @@ spec fn lacks_majority(reports: [Span?]) -> Bool {
   every moment: Moment { not has_majority(reports, moment) }
 }
 
+spec fn is_outage(calls: [Call]) -> Bool {
+  every call in calls {
+    if call is :poll(reports) { lacks_majority(reports) }
+  }
+}
+
+// How far the reported time is behind the estimate, in femtoseconds.
+spec fn lag_of(driver: Driver<5>) -> Int { driver.exact_estimate() - driver.exact_time() }
+
 // How far a clock is from where its learned rate alone would have taken it, in femtoseconds.
 spec fn strayed(before: Driver<5>, micros: Int, after: Driver<5>) -> Int {
   after.exact_time() - before.exact_time() - micros * (1_000_000_000 + before.trim_ppb())
@@ -64,69 +75,55 @@ spec fn strayed(before: Driver<5>, micros: Int, after: Driver<5>) -> Int {
 // However long there's no majority, the learned rate stays as it was. If the limit leaves room for
 // that rate, the error goes on shrinking, and the clock strays from that rate by no more than the
 // error. So with none it runs at exactly that rate.
-pub fn coast(edit driver: Driver<5>, events: [Event]) {
-  proved require every event in events {
-    if event is :poll(reports) { lacks_majority(reports) }
-  }
-
+pub fn coast(edit driver: Driver<5>, calls: [Call]) {
+  proved require is_outage(calls)
   spec trim = (old driver).trim_ppb()
   spec spare = (old driver).slew_limit() * 1000 - trim.abs()
-  spec lag = (old driver).exact_estimate() - (old driver).exact_time()
+  spec lag = lag_of(old driver)
   claim driver.trim_ppb() == trim
-  claim if succeeds and spare >= 0 {
-    closes_by(lag, length(events) * spare, driver.exact_estimate() - driver.exact_time())
-  }
+  claim if succeeds and spare >= 0 { closes_by(lag, length(calls) * spare, lag_of(driver)) }
 
-  claim if succeeds and spare >= 0 { is_part_of(strayed(old driver, length(events), driver), lag) }
+  claim if succeeds and spare >= 0 { is_part_of(strayed(old driver, length(calls), driver), lag) }
 
   spec var counted = 0
-  for at, event in events {
-    invariant counted == length(events[..at])
+  for at, call in calls {
+    invariant counted == length(calls[..at])
     invariant driver.trim_ppb() == trim and driver.slew_limit() == (old driver).slew_limit()
-    invariant if spare >= 0 {
-      closes_by(lag, counted * spare, driver.exact_estimate() - driver.exact_time())
-    }
+    invariant if spare >= 0 { closes_by(lag, counted * spare, lag_of(driver)) }
 
     invariant if spare >= 0 {
-      left = driver.exact_estimate() - driver.exact_time()
+      left = lag_of(driver)
       is_part_of(left, lag) and is_part_of(strayed(old driver, counted, driver), lag - left)
     }
 
-    match event {
+    match call {
       :tick(elapsed) => {
         spec before = driver
         driver.tick(elapsed)
         prove strayed(old driver, counted + elapsed.micros(), driver)
           == strayed(old driver, counted, before) + strayed(before, elapsed.micros(), driver)
-        prove if spare >= 0 {
-          is_part_of(
-            driver.exact_estimate() - driver.exact_time(),
-            before.exact_estimate() - before.exact_time(),
-          )
-        }
+        prove if spare >= 0 { is_part_of(lag_of(driver), lag_of(before)) }
 
         spec counted += elapsed.micros()
       }
       :poll(reports) => _ = driver.poll(reports)
+      :tell(shows) => driver.tell_hands(shows)
     }
   }
 }
 
 // Whatever the last majority said, from a poll with none until the next that has one, the clock
 // stays within the coast limit of where its learned rate alone would take it.
-pub fn run_outage(edit driver: Driver<5>, first_poll: [Span?; 5], events: [Event]) {
+pub fn run_outage(edit driver: Driver<5>, first_poll: [Span?; 5], calls: [Call]) {
   proved require lacks_majority(first_poll)
-  proved require every event in events {
-    if event is :poll(reports) { lacks_majority(reports) }
-  }
-
+  proved require is_outage(calls)
   claim if succeeds and (old driver).trim_ppb().abs() <= (old driver).slew_limit() * 1000 {
-    strayed(old driver, length(events), driver).abs()
+    strayed(old driver, length(calls), driver).abs()
       <= (old driver).coast_limit().micros() * 1_000_000_000
   }
 
   _ = driver.poll(first_poll)
-  coast(edit driver, events)
+  coast(edit driver, calls)
 }
 
 // Whatever state two clocks are in, and whichever prefers its first reference, they give the same
@@ -202,6 +199,16 @@ spec fn truth_after(true_start: Moment, rounds: [Round], count: Int) -> Moment {
   if 0 < count <= rounds.size { rounds[count - 1].truth } else { true_start }
 }
 
+// Says that the oscillator kept to its range in every round, and that fewer than half of the
+// references lied in each poll that had a majority.
+spec fn is_fair_run(true_start: Moment, wander: Wander, rounds: [Round]) -> Bool {
+  every at, round in rounds {
+    wander.explains(truth_after(true_start, rounds, at), round) and every moment: Moment {
+      if has_majority(round.reports, moment) { is_plausible(round.reports, round.truth) }
+    }
+  }
+}
+
 // Says that the forecast only misses the true time on a side where the confirmed rate may be wrong.
 spec fn has_sound_forecast(driver: Driver<5>, truth: Moment, wander: Wander) -> Bool {
   (earliest, latest) = driver.exact_forecast()
@@ -223,12 +230,7 @@ pub fn run_learning(
   rounds: [Round],
   marked_round: Size,
 ) -> (Int, Int) {
-  proved require every at, round in rounds {
-    wander.explains(truth_after(true_start, rounds, at), round) and every moment: Moment {
-      if has_majority(round.reports, moment) { is_plausible(round.reports, round.truth) }
-    }
-  }
-
+  proved require is_fair_run(true_start, wander, rounds)
   claim if succeeds {
     (earlier, last) = result
     wander.miss(last) <= wander.miss(earlier) + settings.drift_limit * 1000 / 20
@@ -245,6 +247,9 @@ pub fn run_learning(
 
     if at == marked_round { earlier = driver.trim_ppb() }
     driver.tick(round.counted)
+
+    // The forecast is still sound, so the poll can only confirm a rate on the oscillator's side.
+    prove has_sound_forecast(driver, round.truth, wander)
     spec confirmed = driver.confirmed_ppb()
     _ = driver.poll(round.reports)
     prove wander.miss(driver.confirmed_ppb())
@@ -268,11 +273,7 @@ pub fn run_measuring(
 ) -> Driver<5> {
   spec steady = Wander { low_ppb: right_ppb, high_ppb: right_ppb }
   proved require right_ppb.abs() <= settings.drift_limit * 1000
-  proved require every at, round in rounds {
-    steady.explains(truth_after(true_start, rounds, at), round) and every moment: Moment {
-      if has_majority(round.reports, moment) { is_plausible(round.reports, round.truth) }
-    }
-  }
+  proved require is_fair_run(true_start, steady, rounds)
 
   // A Duration stops counting at some 36,000 years.
   proved require every count in 0..=rounds.size { micros_in(rounds[..count]) <= 1 << 60 }
@@ -294,13 +295,13 @@ pub fn run_measuring(
   driver
 }
 
-// To tell the driver is to move the hands anywhere, or leave them be, and say truly what they show.
-// The motor turns with them, which is the same as moving them an even number of steps without it.
-pub type Call = tick(Duration) | poll([Span?; 5]) | tell(Duration)
-
 // Whichever pulses and confirmations are lost, the hands really show what the driver says, or the
 // next step if a pulse is owed. If none is, they show local time, or are waiting for it at most an
 // hour ahead.
+//
+// Here, to tell the driver is to move the hands anywhere, or leave them be, and say truly what they
+// show. The motor turns with them, which is the same as moving them an even number of steps without
+// it.
 pub fn run_hands(
   start: Moment,
   settings: Settings,
