@@ -19,7 +19,7 @@ spec fn length(calls: [Call]) -> Int {
 // Between any two readings, whatever the references said, the clock hasn't gone backwards, and it
 // differs from the oscillator by no more than its limit and a microsecond of rounding. The result
 // is what the oscillator counted, in microseconds.
-pub fn run(edit driver: Driver<5>, calls: [Call]) -> Int {
+pub fn time_keeps_its_limits(edit driver: Driver<5>, calls: [Call]) -> Int {
   claim driver.now() >= (old driver).now()
   claim if succeeds {
     correction = (driver.now() - (old driver).now()).micros() - result
@@ -75,7 +75,7 @@ spec fn strayed(before: Driver<5>, micros: Int, after: Driver<5>) -> Int {
 // However long there's no majority, the learned rate stays as it was. If the limit leaves room for
 // that rate, the error goes on shrinking, and the clock strays from that rate by no more than the
 // error. So with none it runs at exactly that rate.
-pub fn coast(edit driver: Driver<5>, calls: [Call]) {
+pub fn coast_keeps_learned_rate(edit driver: Driver<5>, calls: [Call]) {
   proved require is_outage(calls)
   spec trim = (old driver).trim_ppb()
   spec spare = (old driver).slew_limit() * 1000 - trim.abs()
@@ -114,7 +114,7 @@ pub fn coast(edit driver: Driver<5>, calls: [Call]) {
 
 // Whatever the last majority said, from a poll with none until the next that has one, the clock
 // stays within the coast limit of where its learned rate alone would take it.
-pub fn run_outage(edit driver: Driver<5>, first_poll: [Span?; 5], calls: [Call]) {
+pub fn outage_keeps_coast_limit(edit driver: Driver<5>, first_poll: [Span?; 5], calls: [Call]) {
   proved require lacks_majority(first_poll)
   proved require is_outage(calls)
   claim if succeeds and (old driver).trim_ppb().abs() <= (old driver).slew_limit() * 1000 {
@@ -123,13 +123,13 @@ pub fn run_outage(edit driver: Driver<5>, first_poll: [Span?; 5], calls: [Call])
   }
 
   _ = driver.poll(first_poll)
-  coast(edit driver, calls)
+  coast_keeps_learned_rate(edit driver, calls)
 }
 
 // Whatever state two clocks are in, and whichever prefers its first reference, they give the same
 // span and verdicts. If they kept the same time they still do, unless that reference is accepted
 // and only one of them prefers it.
-pub fn poll_pair(
+pub fn preference_only_moves_estimate(
   edit driver: Driver<5>,
   edit other: Driver<5>,
   reports: [Span?; 5],
@@ -146,7 +146,11 @@ pub fn poll_pair(
 
 // While fewer than half of the references lie, a majority never leaves the estimate earlier than
 // all the honest reports, or later than them all, even if a liar is preferred.
-pub fn poll_with_liars(edit driver: Driver<5>, reports: [Span?; 5], truth: Moment) -> Agreement<5> {
+pub fn liars_cannot_steer_far(
+  edit driver: Driver<5>,
+  reports: [Span?; 5],
+  truth: Moment,
+) -> Agreement<5> {
   proved require is_plausible(reports, truth)
   claim if result.span is not none {
     any report in reports {
@@ -222,7 +226,7 @@ spec fn has_sound_forecast(driver: Driver<5>, truth: Moment, wander: Wander) -> 
 // half of the references lie in each poll that has a majority, however many others are silent, the
 // learned rate never gets further from the oscillator's than it has been, by more than a twentieth
 // of the drift limit. Returns the rate before any one round, and at the end.
-pub fn run_learning(
+pub fn liars_cannot_teach_wrong_rate(
   start: Moment,
   true_start: Moment,
   settings: Settings,
@@ -264,7 +268,7 @@ spec fn micros_in(rounds: [Round]) -> Int { rounds.sum(round => round.counted.mi
 // The rates that a clock heads for always include the one that cancels a steady drift, however it
 // started and however rare the majorities, so long as fewer than half of the references lie in
 // each.
-pub fn run_measuring(
+pub fn right_rate_stays_likely(
   start: Moment,
   true_start: Moment,
   settings: Settings,
@@ -302,7 +306,7 @@ pub fn run_measuring(
 // Here, to tell the driver is to move the hands anywhere, or leave them be, and say truly what they
 // show. The motor turns with them, which is the same as moving them an even number of steps without
 // it.
-pub fn run_hands(
+pub fn hands_show_local_time(
   start: Moment,
   settings: Settings,
   calls: [Call],
@@ -369,7 +373,7 @@ fn try_tick(edit driver: Driver<5>, elapsed: Duration, edit motor: ScriptedMotor
 
 // Two clocks that differ only in their zones, their steps, their motors and what they're told of
 // their hands accept the same ticks, give the same verdicts, and keep the same time and rate.
-pub fn run_twins(
+pub fn hands_never_affect_time(
   start: Moment,
   settings: Settings,
   other_zone: Zone,
@@ -410,7 +414,7 @@ SteadyMotor is Motor {
 // No start, zone, tick, report or reading can crash a driver, whatever state it's in. This is
 // generic so that the claims on `new` and `tick` are proved for more numbers of references than the
 // laws above use.
-pub fn make_each_call<n>(
+pub fn no_call_panics<n>(
   edit driver: Driver<n>,
   start: Moment,
   settings: Settings,
