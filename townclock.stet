@@ -267,7 +267,7 @@ pub fn Driver.waiting_ahead<n>(self) -> Duration {
 // Returns the time that the hands should show, counted from the start of 1970.
 fn Driver.local_time<n>(self) -> Duration { @zone.local_time(@now()) }
 
-// The rest of this file is for claims, such as the laws in proved.stet, and is never built.
+// The rest of this file is for claims, such as the laws that proved.stet lists, and is never built.
 
 // The settings that the driver was started with.
 pub spec fn Driver.slew_limit<n>(self) -> Ppm { @clock.slew_limit }

@@ -79,7 +79,7 @@ fn expect_no_wrong_rate<n>(spells: [Spell], settings: Settings) {
   }
 }
 
-// The law in proved.stet is only for five references.
+// The law in laws/rate.stet is only for five references.
 test "no minority teaches a wrong rate, however many are silent" (spells: [Spell; 4]) {
   for settings in [Settings {}, preferring] {  // The first reference is one of the liars.
     expect_no_wrong_rate<3>(spells, settings)
