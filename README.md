@@ -1,60 +1,121 @@
 # townclock
-A Stet package that drives a town-hall clock from a drifting oscillator and several time references, any of which may be confidently wrong. It finds the span of time that most of them support by Marzullo's algorithm, rejects those that miss it, runs the clock slightly fast or slow to close the error, and sends step pulses to the hands, which show local time. With no majority it coasts, at the rate that it has learned for the oscillator, and finishes only a small correction.
+This Stet package keeps a town-hall clock right. Such a clock counts time on an oscillator that runs a little fast or slow, and checks itself against several outside sources of time, any of which may be confidently wrong. The package finds the time that most of those sources agree on, runs the clock slightly fast or slow until it gets there, and moves the hands to show local time. The time that it gives never jumps or goes backwards.
 
-## Using it
-Add it to your project with `stet add PATH/TO/THIS/FOLDER town/townclock`.
+Your program reads the oscillator, asks the sources and works the motor. The package's `Driver` decides the rest.
+
+## How it works
+**Ticks.** In a *tick*, you tell the driver how much time the oscillator has counted since the last one. That moves on the *reported time*, which is the clock's own time, in UTC. The oscillator's *drift* is how fast or slow it runs, in parts per million (*ppm*). A drift of 50 ppm is about 4 seconds a day.
+
+**Polls.** A *reference* is a source of time, such as a radio signal or a time server. In a *poll*, you pass on each one's *report*, which is a `Span` from the earliest to the latest that it says the time could be. A reference is *honest* in a poll if its report contains the true time, and *lies* if its report misses it. One that doesn't answer is *silent*, and does neither.
+
+**The majority.** A moment has a *majority* if it's in the reports of more than half of the references. Here and below, "most" and "half" are of all the references, silent ones included. The driver uses Marzullo's algorithm to find the *accepted span*, which is the shortest stretch of time that encloses every such moment. Each reference that answered then gets a *verdict*: it's *accepted* if its report overlaps the span, and *rejected* if it doesn't. If there's no majority, it's *undecided*.
+
+**Steering.** The *estimate* is the driver's best guess at the true time. A poll *steers* it into the span at once, and that move is a *correction*. The reported time then follows it gradually, by running slightly fast or slow, which is called *slewing*. The *lag* is how far the reported time is still behind the estimate, and it's negative if the clock is ahead.
+
+**Learning and coasting.** Over many polls, the driver learns what to add to the oscillator's rate to cancel its drift. That's the *learned rate*, or *trim*. To keep liars from teaching it, the driver only lets it go a little way past a rate that the references have *borne out*, by showing that the earlier one was wrong whichever minority lied. When a poll has no majority, the clock *coasts*: it runs at the learned rate, and closes only a small lag. An *outage* is a run of such polls.
+
+**The hands.** Each tick sends your motor the *pulses* that are due, and each pulse moves the hands forward by one *step*. Pulses alternate in *polarity*, and a positive one brings the hands to an even step, counted from twelve o'clock. The motor answers that a pulse is *confirmed* or *unconfirmed*, and one that's due is *owed* until it's confirmed. The hands can't go back, so if they're a little ahead they *wait*.
+
+## Running a clock
+Add the package to your project with `stet add PATH/TO/THIS/FOLDER town/townclock`. A clock ticks and then polls, over and over. This one does so every minute for a day, with made-up readings in place of real ones, and `stet run` runs it as it stands.
 
 ```stet
 import town/townclock { Driver, Span }
 import town/townclock/motor { Motor, Outcome, Polarity }
 
-type Coil {}
+// This stands in for a real motor, whose hands begin at twelve.
+type Coil { last_polarity: Polarity = :positive, steps: Int = 0 }
 
 Coil is Motor {
-  fn pulse(self, polarity: Polarity) -> Outcome {
-    Console.print("{polarity} pulse")
+  fn pulse(edit self, polarity: Polarity) -> Outcome {
+    if polarity != @last_polarity { @steps += 1 }  // A repeat moves nothing, but is confirmed.
+    @last_polarity = polarity
     :confirmed
   }
 }
 
+// The references are good to 10 ms, and the oscillator is read in units of 1 ms.
+const margin = 10ms + 1ms
+
+// The first two references are honest, and the third is an hour out.
+fn ask_references(true_time: Moment) -> [Span?; 3] {
+  honest = Span.around(true_time, margin)
+  [honest, honest, Span.around(true_time + 1h, margin)]
+}
+
 fn main() {
   noon = Moment.from_seconds(1_800_014_400)
-  var driver = Driver<3>.new(noon)  // It has three references, and its hands show noon.
+  var driver = Driver<3>.new(noon + 30s)  // It has three references, and starts 30 seconds fast.
+  var coil = Coil {}
 
-  agreement = driver.poll([
-    Span.around(noon + 100ms, 10ms),
-    Span.around(noon + 105ms, 10ms),
-    Span.around(noon + 1h, 1ms),
-  ])
+  for minute in 1..=24 * 60 {
+    // A real clock would sleep here, and then read its oscillator. This one is 50 ppm fast.
+    true_time = noon + minute * 1m
+    with Motor = edit coil { driver.tick(60.003s) }
+    agreement = driver.poll(ask_references(true_time))
 
-  Console.print("{agreement.verdicts}")  // [accepted, accepted, rejected]
+    if minute % (6 * 60) == 0 {
+      Console.print("{driver.now()}, {coil.steps} steps, {agreement.verdicts}")
+    }
+  }
 
-  with Motor = Coil {} { driver.tick(2m) }  // negative pulse, positive pulse
-  Console.print("{driver.now()}")           // 2027-01-15T12:02:00.102500Z
+  Console.print("It learned a rate of {F64(driver.trim_ppb()) / 1000.0} ppm.")
 }
+```
+
+The clock closes its error, rejects the liar and learns the drift:
+
+```text
+2027-01-15T18:00:09.538923Z, 360 steps, [accepted, accepted, rejected]
+2027-01-16T00:00:00.011Z, 720 steps, [accepted, accepted, rejected]
+2027-01-16T06:00:00.010991Z, 1080 steps, [accepted, accepted, rejected]
+2027-01-16T12:00:00.010980Z, 1440 steps, [accepted, accepted, rejected]
+It learned a rate of -49.998 ppm.
 ```
 
 | Call | What it does |
 |-|-|
-| `Driver<n>.new(start, settings)` | Starts a clock with n references at a time in UTC, and assumes that its hands are right. |
+| `Driver<n>.new(start, settings)` | Starts a clock with n references at a time in UTC, and assumes that its hands are right. You can leave the settings out. |
 | `tick(elapsed)` | Runs the clock on by what the oscillator counted, and pulses the motor. It fails, changing nothing, if that's negative or would run past the last Moment. |
-| `poll(reports)` | Takes a Span, or `none`, from each reference, and returns the agreed span and a verdict on each. The reports must be about the moment of the latest tick, so widen each at both ends by the counter's smallest unit, as well as by any delay. |
+| `poll(reports)` | Takes a Span, or `none`, from each reference, and returns the accepted span and a verdict on each. |
 | `tell_hands(shows)` | Tells the driver what the hands really show, as a time past twelve. It forgets any unconfirmed pulse, and sends nothing until the next tick. |
-| `now()`, `offset()` | Return the reported time, which is UTC, and what's added to it to make local time. |
+| `now()`, `offset()` | Return the reported time, and what's added to it to make local time. |
 | `hands_show()`, `waiting_ahead()` | Return what the hands show by their confirmed pulses, as a time past twelve, and how far ahead they're waiting, or 0. |
-| `lag()`, `trim_ppb()`, `pulses_owed()` | Return the error that's left to close, the learned correction to the rate, and the pulses that are due but unconfirmed. |
+| `lag()`, `trim_ppb()`, `pulses_owed()` | Return the lag, the learned rate in parts per billion, and the number of pulses that are owed. |
 
-`Settings` has `slew_limit` (1000 ppm, or 3.6 seconds an hour), `drift_limit` (200 ppm), `step` (one minute, and it has to divide an hour), `coast_limit` (10 seconds), `zone` (UTC) and `prefers_first` (off). The reported time never jumps, so start it roughly right: by default, an error of a minute takes 17 hours to close.
+| Field of `Settings` | Default | What it sets |
+|-|-|-|
+| `slew_limit` | 1000 ppm, or 3.6 seconds an hour | The most that the reported time may run faster or slower than the oscillator. |
+| `drift_limit` | 200 ppm | The largest rate that the driver will learn. |
+| `step` | One minute | How far a pulse moves the hands. It has to divide an hour. |
+| `coast_limit` | 10 seconds | The most lag that a coasting clock goes on to close. |
+| `zone` | UTC | The local time that the hands show. |
+| `prefers_first` | Off | Whether to steer by the first reference, which is then called *preferred*. |
+
+## What you have to do
+**Start the clock roughly right.** The reported time never jumps, so by default an error of a minute takes 17 hours to close.
+
+**Tick, and then poll.** The reports must be about the moment of the latest tick.
 
 **Widen each report at both ends by the smallest unit of the counter that you read the oscillator by, as well as by any delay.** With a counter of whole seconds, a reference that's good to ±10 ms should report ±1.01 s. Otherwise the driver takes the counter's rounding for drift, and can learn a rate that's far wrong.
 
-A poll with no majority cuts the error that's left to close down to `coast_limit` and forgets the rest, in case the last majority lied. The next majority steers in full. Only a poll cuts a correction, so go on polling through an outage.
+**Go on polling through an outage,** with `none` for each silent reference. A poll with no majority cuts the lag down to `coast_limit` and forgets the rest, in case the last majority lied. The next majority steers in full. Only a poll cuts the lag, so with ticks alone the clock follows a lie to its end.
 
+**Provide a motor that keeps these rules.**
+- It has to ignore a pulse of the same polarity as the last one that moved it, as a tower clock's does. Then it can answer `:unconfirmed` whenever it's busy or unsure, and the next tick repeats that pulse.
+- When it's working, it has to confirm a pulse that it ignores as a repeat, since the hands are already at that step. If it only confirms when it sees them move, one lost confirmation stops them for good.
+- It must never act on a pulse after it has answered, or confirm one that it lost.
+- It can't wait, so a motor that sleeps to hold its coil on doesn't compile.
+- Only one driver may be ticked for each motor. A copy keeps its own count of the steps, and would send them again.
+
+**If you turn the hands without the motor, move them an even number of steps in all,** and then tell the driver what they show. After an odd number, the motor ignores the next pulse as a repeat, so the hands end up a step slow, and telling the driver that doesn't help. The cure is to turn them one more step, and tell the driver.
+
+**Store `hands_show()` after each tick,** so that you can put the hands right after a power cut, as shown further on.
+
+## What to expect of your references
 References that only come in briefly are enough to learn a steady drift and catch up, but it takes many visits. By default a poll teaches at most 5 ppm, a short visit may teach no more than that, and each coast closes at most 10 seconds. With one majority a day, a clock that's 150 ppm and two minutes fast is right within two months. References that give whole seconds teach the rate to within 10 ppm in two weeks, if they're polled at least every four hours.
 
-A majority is of all the references, silent ones included. While some are silent, a liar can complete one, and so move the time anywhere within what the honest reports allow: with two of five silent and two good to ±1 s, the fifth can put the clock a second off. It can't teach a rate that's far wrong. The price is that the rate is learned more slowly when some are silent and the rest are coarse or disagree.
-
-Pulses alternate in polarity, and a positive one brings the hands to an even step, counted from twelve o'clock. **Your motor has to ignore a pulse of the same polarity as the last one that moved it,** as a tower clock's does. Then it can answer `:unconfirmed` whenever it's busy or unsure, and the next tick repeats that pulse. **A motor that's working has to confirm a pulse that it ignores as a repeat,** since the hands are already at that step. If it only confirms when it sees them move, one lost confirmation stops them for good. Tick only one driver for each motor: a copy keeps its own count of the steps, and would send them again.
+While some references are silent, a liar can complete a majority, and so move the time anywhere within what the honest reports allow: with two of five silent and two good to ±1 s, the fifth can put the clock a second off. Liars can even get an honest reference rejected that way. They can't teach a rate that's far wrong. The price is that the rate is learned more slowly when some are silent and the rest are coarse or disagree.
 
 ## Following your best reference
 The clock normally steers by the accepted span, so coarse references that are a majority by themselves let it drift to the edge of what they allow. With `Settings { prefers_first: true }`, a poll that accepts the first reference steers by its report instead. If it's silent or rejected, the poll steers by the span, and with no majority it coasts. It has one vote, like the rest.
@@ -65,12 +126,12 @@ The clock normally steers by the accepted span, so coarse references that are a 
 
 It still takes all the references to bear out a rate, so the switch doesn't make the clock ready to coast much sooner. In that example, 50 ppm takes about five days to learn either way.
 
-## Local time, and putting the hands right
+## Local time and power cuts
 A `Zone` has a `standard_offset`, in whole minutes from -12 to +14 hours, and may have a `summer_time`, which adds an hour. Give both changes in **standard** time, in different months: London's summer ends at 01:00, though its clocks then say 2:00.
 
 The dial has twelve hours, and whole turns don't count. Hands that are ahead by an hour or less wait for local time. Any other wrong hands go forward, and one tick sends all their pulses, which can be eleven hours' worth. An unconfirmed pulse is repeated first, even if the hands are then to wait.
 
-Store `hands_show()` after each tick. After a power cut, start a new driver at the time in UTC, from a reference or a clock with a battery, and tell it what you stored:
+After a power cut, start a new driver at the time in UTC, from a reference or a clock with a battery, and tell it the reading of the hands that you stored. Here a `Dial` simulates the hands and their motor:
 
 ```stet
 import town/townclock { Change, Driver, Settings, SummerTime, Zone }
@@ -99,9 +160,7 @@ fn main() {
 }
 ```
 
-A reading that's one step behind does no lasting harm, since the motor ignores the first pulse, and confirms it. If the power went partway through a run of pulses, the stored reading may be further out, and the driver can't know. Then read the dial, and tell it that.
-
-**Hands that are turned without the motor have to be moved an even number of steps in all.** Then tell the driver what they show. After an odd number, the motor ignores the next pulse as a repeat, so the hands end up a step slow, and telling the driver that doesn't help. The cure is to turn them one more step, and tell the driver.
+A reading that's one step behind does no lasting harm, since the motor ignores the first pulse, and confirms it. If the power went partway through a run of pulses, the stored reading may be further out, and the driver can't know: one that's two or three steps behind leaves the hands two steps fast. So after such a cut, read the dial, and tell the driver what it shows.
 
 ## The demo
 `townclock/simulation` has a town with a wandering oscillator and references that go silent, stick, creep, conspire and report nonsense. `townclock/dial` has simulated hands. demo/main.stet runs a year of them in London, with both changes of summer time, polling five references every minute, in about a fifth of a second:
@@ -109,7 +168,7 @@ A reading that's one step behind does no lasting harm, since the motor ignores t
     stet build demo/main.stet -o tmp/demo && tmp/demo
 
 ## What's proved
-A reference is *honest* in a poll if its report contains the true time, and *lies* if its report misses it. A silent one does neither. "Most" and "half" are of all the references, silent ones included. The *estimate* is the driver's best guess at the true time. A poll can move it at once, and the reported time then follows it gradually.
+The compiler proves these for every input, within the limits that the next section gives.
 
 **The time**
 - The reported time never goes backwards, and a poll never moves it.
@@ -152,7 +211,7 @@ A reference is *honest* in a poll if its report contains the true time, and *lie
 
 ## Where the proofs stop
 - The rules about one call are proved for drivers of 1, 3, 5 and 16 references, and that no call can panic for 1, 3 and 16. Finding the span, each step of the steering and sending the pulses are also proved separately, for any number.
-- The rules about a whole run of calls are proved only for 5 references (proved.stet). They include the limit on an outage, that a minority can't teach a wrong rate, that the right rate is a likely one, and where the hands really are. Two rules about one poll are also proved only for 5: that liars can't take the estimate beyond the honest reports, and what `prefers_first` leaves unchanged.
+- The rules about a whole run of calls are proved only for 5 references (in laws/). They include the limit on an outage, that a minority can't teach a wrong rate, that the right rate is a likely one, and where the hands really are. Two rules about one poll are also proved only for 5: that liars can't take the estimate beyond the honest reports, and what `prefers_first` leaves unchanged.
 - Where the hands really are is proved on a model, src/simulated/scripted_motor.stet. Your motor has to behave as that does: its hands start right or where you told the driver, and it ignores a repeated polarity, never acts on a pulse after it has answered, and never confirms a pulse that it lost.
 - In that model, a positive pulse always leads to an even step, even after someone has moved the hands. So the proof only covers hands that were turned without the motor if that was by an even number of steps in all.
 - Your motor may allocate, panic or never return. The proofs don't cover what it does.
@@ -161,7 +220,7 @@ A reference is *honest* in a poll if its report contains the true time, and *lie
 - Nothing is proved about how soon the rate is learned, or that it ever is, or about how close the reported time is to the true time.
 
 ## What's only tested
-- That honest references teach a steady drift, and the clock then catches up (learning.tests). The tests draw drifts of up to 199 ppm, starts up to two hours wrong, visits up to 30 days apart, and where the true time falls in the reports.
+- That honest references teach a steady drift, and the clock then catches up (tests/learning.tests). The tests draw drifts of up to 199 ppm, starts up to two hours wrong, visits up to 30 days apart, and where the true time falls in the reports.
 - How much a correction teaches, and that the drift is learned well enough to coast on, by three good references in five as well as by all five. A minority can hold that up for as long as it misbehaves: by keeping the span wide, or by one wide report while others are silent. The clock then coasts at the rate that it had, which may be the bare oscillator's.
 - That a coarse counter doesn't teach a wrong rate, if the reports are widened for it.
 - The default settings, and that a fine preferred reference keeps the clock within 5 ms in the example above.
@@ -169,10 +228,26 @@ A reference is *honest* in a poll if its report contains the true time, and *lie
 - That a clock in UTC gets one pulse for each step of reported time, while it's under eleven hours behind and you tell it nothing.
 - That the hands carry on after a lost confirmation, if the motor confirms the repeat that it ignores.
 - That hands come right after they're turned an even number of steps without the motor, and that one more step cures an odd number.
-- That a stored reading that's one step behind still puts the hands right after a power cut.
+- That a stored reading that's one step behind still puts the hands right after a power cut, and what one that's further behind does.
+- That a motor that needs a rest between pulses catches up.
 - Accuracy. In each of six simulated years (test/year.stet), the clock is within 50 ms for over 95% of the time, and after the first day it's never 3 seconds off. That's no bound on other years, since a majority that tells the same lie is believed.
 - Speed. Each of those years has to take under ten seconds.
 - The simulated town and dial, including that they really have each fault that the other tests rely on.
 
 ## What's checked at run time
 Unless your own program proves them, a limit outside 0 to 1,000,000 ppm, a negative `coast_limit`, a step that doesn't divide an hour or a zone that breaks its rules panics where you build the `Settings` or that part of them, and a negative time panics in `Town.wait`.
+
+## Working on the package
+NOTES.md has the rules that must always hold, and the top of proved.stet says where each is proved. A change has to pass `stet prove --thorough`, and then `stet test --thorough --scripts`.
+
+| Where | What's there |
+|-|-|
+| townclock.stet, motor.stet | The driver, and the motor's port. |
+| src/marzullo.stet | Finding the span and the verdicts. |
+| src/steering.stet | The estimate and the reported time. |
+| src/learning/ | Learning the rate. Begin with learner.stet. |
+| src/hands.stet, src/zone.stet | The pulses, and local time. |
+| simulation.stet, dial.stet, src/simulated/ | The simulated town, hands and motors. |
+| proved.stet, laws/ | The laws about a whole run of calls. |
+| tests/ | The tests of a whole driver, by subject. A module's own tests are beside it. |
+| test/year.stet | The simulated years. |
