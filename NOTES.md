@@ -4,6 +4,8 @@
 None.
 
 ## Rules that must always hold
+The top of proved.stet lists the laws by these numbers.
+
 1. The clock never goes backwards.
 2. The clock never runs faster or slower than its oscillator by more than the limit that I set.
 3. Whenever most of my references are honest, the accepted span contains the true time, and no honest reference is rejected.
